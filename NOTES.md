@@ -1,0 +1,17 @@
+# Notes
+
+## Open questions
+- SPEC.md says that any accepted settings keep the simulation stable, but not whether to refuse
+  the others. A skin that's too tight or too small for one step per sample isn't refused: it takes
+  several shorter steps per sample, and so longer to compute.
+- SPEC.md gives no units or ranges. They're those of real drums, with room on both sides, because
+  the stability condition is worked out for a range of 32-bit floats.
+
+## Rules that must always hold
+1. The rim, and everything outside it, never moves.
+2. No settings that the tool accepts make the simulation blow up.
+3. A damped drum fades toward silence.
+4. The vector code gives exactly the samples of the plain cell-by-cell version.
+5. The drum that I hear is the one that I drew, at the pitch that physics gives it.
+6. The sound file opens in an ordinary player, and never clips.
+7. My drawing is never overwritten, and a run that fails leaves no half-written sound.
