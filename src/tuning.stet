@@ -1,0 +1,107 @@
+// Turns a drum's size, tension and damping into the coefficients of one stable time step.
+//
+// The skin's height u follows the wave equation, with two kinds of loss:
+//
+//     u'' = c² ∇²u - 2σ u' + (2σ / κ²) ∇²u'
+//
+// c is the speed of a wave, and σ is the damping. The last term makes ripples that are shorter than
+// 2π / κ die sooner than long ones, as they do on a real drum.
+import math { tau }
+import ./grid
+
+pub const sample_rate = 44_100
+
+// In kilograms per square meter. This is a usual polyester drumhead, about 0.19 mm thick.
+const density = 0.26
+
+// κ, in radians per cell. A ripple that's a third as long as the drum dies twice as fast as σ says.
+const ripple_wavenumber = 3.0 * tau / F64(grid.side - 1)
+
+// The most stiffness + 2 * friction that a step may have. The simulation blows up near 0.5.
+const max_load = 0.49
+
+// The smallest, tightest and most damped drum needs 12.
+const max_steps_per_sample = 12
+
+// The longer side of the drawing, in meters.
+pub type Meters = F64 where 0.1 <= it <= 2.0, "has to be from 0.1 to 2 meters"
+
+pub type Tension = F64
+  where 100.0 <= it <= 20_000.0, "has to be from 100 to 20000 newtons per meter"
+
+// σ, per second. Less than 0.1 could be rounded away in a step, and the drum would never fade.
+pub type Damping = F64 where it == 0.0 or 0.1 <= it <= 100.0, "has to be 0, or from 0.1 to 100"
+
+pub type StepsPerSample = Int where 1 <= it <= max_steps_per_sample
+
+pub data Tuning { size: Meters, tension: Tension, damping: Damping }
+
+// The coefficients of one time step, with lengths in cells and times in steps.
+pub data Step {
+  retention: F32,  // The share of its velocity that a cell keeps.
+  friction: F32,   // How strongly a cell is dragged toward its neighbors' velocity.
+  coupling: F32,   // The friction plus the stiffness, which is c².
+}
+
+// The ripples that fit on any skin have curvatures (eigenvalues of the five-point Laplacian, with
+// the sign dropped) between these: 8 sin²(π / 254) for the whole grid, and 8 for a checkerboard.
+const least_curvature = 0.001
+const most_curvature = 8.0
+
+// A step multiplies each ripple's height and velocity by a 2 × 2 matrix. This is its determinant,
+// which is the share of the ripple's energy that's left afterward.
+spec fn energy_kept(step: Step, curvature: F64) -> F64 {
+  F64(step.retention) - F64(step.friction) * curvature
+}
+
+// Von Neumann's condition: by Jury's test, neither eigenvalue of that matrix lets a ripple grow.
+spec fn is_stable(step: Step, curvature: F64) -> Bool {
+  trace = 1.0 + F64(step.retention) - F64(step.coupling) * curvature
+  -1.0 < energy_kept(step, curvature) <= 1.0 and trace.abs() < 1.0 + energy_kept(step, curvature)
+}
+
+pub proof fn no_ripple_grows(tuning: Tuning, curvature: F64) {
+  require least_curvature <= curvature <= most_curvature
+  claim is_stable(tuning.step(), curvature)
+}
+
+pub proof fn every_damped_ripple_shrinks(tuning: Tuning, curvature: F64) {
+  require least_curvature <= curvature <= most_curvature, tuning.damping > 0.0
+  claim energy_kept(tuning.step(), curvature) < 1.0
+}
+
+// These three are for a step that lasts a whole sample.
+fn Tuning.stiffness(self) -> F64 {
+  cells_per_meter = F64(grid.side - 1) / @size
+  @tension * cells_per_meter * cells_per_meter / (density * F64(sample_rate * sample_rate))
+}
+
+fn Tuning.loss(self) -> F64 { 2.0 * @damping / F64(sample_rate) }
+fn Tuning.friction(self) -> F64 { @loss() / (ripple_wavenumber * ripple_wavenumber) }
+
+fn Tuning.load(self, steps: StepsPerSample) -> F64 {
+  @stiffness() / F64(steps * steps) + 2.0 * @friction() / F64(steps)
+}
+
+// Returns the fewest steps that a sample can be cut into with the simulation still stable.
+pub fn Tuning.steps_per_sample(self) -> StepsPerSample {
+  claim @load(result) <= max_load
+
+  for steps in 1..max_steps_per_sample {
+    if @load(steps) <= max_load { return steps }
+  }
+
+  max_steps_per_sample
+}
+
+pub fn Tuning.step(self) -> Step {
+  claim never panics
+
+  steps = @steps_per_sample()
+  friction = @friction() / F64(steps)
+  Step {
+    retention: F32(1.0 - @loss() / F64(steps)),
+    friction: F32(friction),
+    coupling: F32(friction + @stiffness() / F64(steps * steps)),
+  }
+}
