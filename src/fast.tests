@@ -1,0 +1,64 @@
+import random
+import ./grid { Mask }
+import ./tuning { Tuning }
+
+// A skin that's moving everywhere, with rim scattered through a box that may be the whole grid.
+fn restless_skin(seed: u32, corners: [Coordinate; 4], step: Step, speed: F32) -> Skin {
+  var rng = random.new(seed)
+  [left, top, right, bottom] = corners
+  var skin = Skin.at_rest(Mask.of((x, y) => {
+    min(left, right) <= x <= max(left, right)
+      and min(top, bottom) <= y <= max(top, bottom)
+      and rng.below(8) > 0
+  }))
+
+  for cell in 0..grid.cell_count { skin.push(cell, speed * F32(rng.float() - 0.5), step) }
+  skin
+}
+
+fn bits_of(values: [F32]) -> List<u32> { values.map(value => value.bits()) }
+
+fn expect_same_as_plain(start: Skin, step: Step, pickup: Cell, steps: Size) {
+  var skin = copy start, heard = List.filled(steps, F32.nan())
+  var plain_skin = copy start, plain_heard = List.filled(steps, F32.nan())
+  run(edit skin, step, pickup, edit heard)
+  plain_skin.run(step, pickup, edit plain_heard)
+
+  expect bits_of(heard) == bits_of(plain_heard)
+  expect bits_of(skin.pull) == bits_of(plain_skin.pull)
+  expect bits_of(skin.velocity) == bits_of(plain_skin.velocity)
+  expect every cell in 0..grid.cell_count {
+    start.mask.is_skin[cell] or (skin.pull[cell] == 0.0 and skin.velocity[cell] == 0.0)
+  }
+}
+
+const usual_step = Tuning { size: 0.5, tension: 2000.0, damping: 3.0 }.step()
+const whole_grid: [Coordinate; 4] = [0, 0, side - 1, side - 1]
+
+type FewSteps = Int where 0 <= it <= 3 * steps_per_sweep
+
+test "any skin matches the plain version bit for bit, and its rim stays still" (
+  seed: u32,
+  corners: [Coordinate; 4],
+  tuning: Tuning,
+  steps: FewSteps,
+) {
+  pickup = grid.cell_at((corners[0] + corners[2]) / 2, (corners[1] + corners[3]) / 2)
+  expect_same_as_plain(
+    restless_skin(seed, corners, tuning.step(), 1.0),
+    tuning.step(),
+    pickup,
+    steps,
+  )
+}
+
+test "so does the whole grid, for whole and partial sweeps, wherever the pickup is" {
+  pickup = each(0, grid.cell_at(1, 1), grid.cell_at(126, 126), grid.cell_count - 1)
+  steps = each(1, steps_per_sweep, 2 * steps_per_sweep + 1)
+  expect_same_as_plain(restless_skin(1, whole_grid, usual_step, 1.0), usual_step, pickup, steps)
+}
+
+test "so does a skin that's on the point of stopping" {
+  skin = restless_skin(2, whole_grid, usual_step, 4.0 * least_speed)
+  expect_same_as_plain(skin, usual_step, grid.cell_at(60, 60), 20)
+}
