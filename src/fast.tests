@@ -1,5 +1,5 @@
 import random
-import ./grid { Mask }
+
 import ./tuning { Tuning }
 
 // A skin that's moving everywhere, with rim scattered through a box that may be the whole grid.

@@ -41,7 +41,7 @@ pub data Step {
   retention: F32,  // The share of its velocity that a cell keeps.
   friction: F32,   // How strongly a cell is dragged toward its neighbors' velocity.
   coupling: F32,   // The friction plus the stiffness, which is c².
-}
+} where friction.is_finite(), coupling.is_finite()
 
 // The ripples that fit on any skin have curvatures (eigenvalues of the five-point Laplacian, with
 // the sign dropped) between these: 8 sin²(π / 254) for the whole grid, and 8 for a checkerboard.
@@ -99,9 +99,11 @@ pub fn Tuning.step(self) -> Step {
 
   steps = @steps_per_sample()
   friction = @friction() / F64(steps)
+  stiffness = @stiffness() / F64(steps * steps)
+  prove 0.0 <= friction <= 1.0 and 0.0 <= stiffness <= 100.0
   Step {
     retention: F32(1.0 - @loss() / F64(steps)),
     friction: F32(friction),
-    coupling: F32(friction + @stiffness() / F64(steps * steps)),
+    coupling: F32(friction + stiffness),
   }
 }
