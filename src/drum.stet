@@ -1,0 +1,88 @@
+// Strikes a drum with a mallet, and records the skin's velocity at the pickup.
+import math { pi }
+import ./fast
+import ./grid { Cell, Mask }
+import ./skin { Skin }
+import ./tuning { Tuning, sample_rate }
+
+// A mallet presses on a round patch, with a force that swells and dies away. A softer one is wider
+// and stays longer, and so stirs fewer overtones. The radius is in meters.
+pub table Mallet | radius: F64 | contact: Duration {
+  hard           | 0.008       | 600us
+  medium         | 0.015       | 1500us
+  soft           | 0.03        | 4ms
+}
+
+// The two give the same samples.
+pub type Engine = vector | plain
+
+pub data Drum { mask: Mask, tuning: Tuning, mallet: Mallet, strike: Cell, pickup: Cell }
+
+// The steps for this many samples are taken together.
+const samples_per_batch = 4096
+
+pub fn Drum.record(self, sample_count: Size, engine: Engine) -> List<F32> {
+  claim result.size == sample_count
+
+  steps_per_sample = @tuning.steps_per_sample()
+  var skin = Skin.at_rest(@mask), samples = List<F32>()
+  while samples.size < sample_count {
+    invariant skin.mask == @mask and skin.rim_is_still()
+
+    count = min(samples_per_batch, sample_count - samples.size)
+    var heard = List.filled(count * steps_per_sample, F32(0))
+    @play(edit skin, samples.size * steps_per_sample, engine, edit heard)
+
+    for sample in 0..count {
+      steps = heard[sample * steps_per_sample..][..steps_per_sample]
+      samples.push(steps.sum() / F32(steps_per_sample))
+    }
+  }
+
+  samples
+}
+
+// Takes a step for each item of `heard`. While the mallet touches the skin, it pushes before each.
+fn Drum.play(self, edit skin: Skin, steps_taken: Size, engine: Engine, edit heard: [F32]) {
+  proved require skin.rim_is_still()
+  claim skin.mask == old skin.mask and skin.rim_is_still()
+
+  step = @tuning.step()
+  patch = @patch()
+  contact_steps = @mallet.contact.micros() * sample_rate / 1_000_000 * @tuning.steps_per_sample()
+  pushes = (contact_steps - steps_taken).clamp(0, heard.size)
+  for time in 0..pushes {
+    force = bump(2.0 * (F64(steps_taken + time) + 0.5) / F64(contact_steps) - 1.0)
+    for (cell, share) in patch { skin.push(cell, F32(force * share), step) }
+    engine.run(edit skin, step, @pickup, edit heard[time..time + 1])
+  }
+
+  engine.run(edit skin, step, @pickup, edit heard[pushes..])
+}
+
+// The cells under the mallet, each with its share of the force at the center.
+fn Drum.patch(self) -> List<(Cell, F64)> {
+  radius = @mallet.radius / @tuning.size * F64(grid.side - 1)
+  var patch = List<(Cell, F64)>()
+  for cell in 0..grid.cell_count {
+    across = F64(grid.column_of(cell) - grid.column_of(@strike))
+    down = F64(grid.row_of(cell) - grid.row_of(@strike))
+    distance = (across * across + down * down).sqrt()
+    if distance < radius { patch.push((cell, bump(distance / radius))) }
+  }
+
+  patch
+}
+
+// A smooth hill, which is 1 at 0 and falls to 0 at -1 and 1.
+fn bump(x: F64) -> F64 { 0.5 + 0.5 * (pi * x).cos() }
+
+fn Engine.run(self, edit skin: Skin, step: tuning.Step, pickup: Cell, edit heard: [F32]) {
+  proved require skin.rim_is_still()
+  claim skin.mask == old skin.mask and skin.rim_is_still()
+
+  match self {
+    :vector => fast.run(edit skin, step, pickup, edit heard)
+    :plain => skin.run(step, pickup, edit heard)
+  }
+}

@@ -1,0 +1,57 @@
+// A small square of skin, which is quick to simulate.
+fn small_drum(tuning: Tuning, mallet: Mallet) -> Drum {
+  mask = Mask.of((x, y) => x < 15 and y < 15)
+  Drum { mask, tuning, mallet, strike: grid.cell_at(5, 6), pickup: grid.cell_at(5, 6) }
+}
+
+fn peak(samples: [F32]) -> F32 {
+  expect samples.all(sample => sample.is_finite())
+  samples.map(sample => sample.abs()).max() else panic("there are no samples")
+}
+
+// The mean square of the changes from sample to sample, over that of the samples. Overtones raise
+// it.
+fn brightness(samples: [F32]) -> F32 {
+  changes = List.filled_by(samples.size - 1, at => samples[at + 1] - samples[at])
+  math.dot(changes, changes) / math.dot(samples, samples)
+}
+
+const usual = Tuning { size: 0.5, tension: 2000.0, damping: 3.0 }
+
+test "both engines record the same samples, at one step per sample and at two" {
+  drum = small_drum(Tuning { ..usual, tension: each(2000.0, 5000.0) }, :hard)
+  expect drum.record(100, :vector) == drum.record(100, :plain)
+}
+
+test "a shorter recording is the start of a longer one" {
+  drum = small_drum(usual, :hard)
+  count = each(0, 10, samples_per_batch + 1)
+  expect drum.record(count, :vector) == drum.record(samples_per_batch + 20, :vector)[..count]
+}
+
+test "a softer mallet sounds duller" {
+  [hard, medium, soft] = Mallet.all.map(mallet => {
+    brightness(
+      small_drum(Tuning { ..usual, size: 1.0, tension: 500.0 }, mallet).record(1000, :vector)[200..]
+    )
+  }) else panic("there are three mallets")
+
+  expect hard > medium > soft
+}
+
+test "no tuning makes a drum grow louder" (tuning: Tuning) {
+  samples = small_drum(tuning, :hard).record(1500, :vector)
+  expect peak(samples) > 0.0
+  expect peak(samples[750..]) <= 1.5 * peak(samples[..750])
+}
+
+test "a damped drum fades at least as fast as its damping says, and then falls silent" {
+  samples = small_drum(Tuning { ..usual, damping: 100.0 }, :hard).record(8820, :vector)
+  expect peak(samples[882..]) < peak(samples) * F32(-100.0 * 0.02).exp()
+  expect peak(samples[8000..]) == 0.0
+}
+
+test "an undamped drum keeps ringing" {
+  samples = small_drum(Tuning { ..usual, damping: 0.0 }, :hard).record(9000, :vector)
+  expect (peak(samples[8000..]) / peak(samples[100..1100])).is_near(1.0, 0.1)
+}
