@@ -1,0 +1,49 @@
+const square = "+---+\n|   |\n+---+\n"
+
+test "a square's lines are the grid's border" {
+  outline = trace_outline(square)
+  expect outline.right == 127 and outline.bottom == 127
+  expect outline.is_line == List.filled_by(cell_count, cell => grid.is_on_border(cell))
+}
+
+test "margins, line endings and the choice of characters make no difference" {
+  text = each(
+    "\n\n   #####  \n   #   #\n   #####\n\n",
+    "\u{feff}+---+\r\n|   |\r\n+---+",
+    "┌───┐\n│\u{a0}\u{a0}\u{a0}│\n└───┘\n",
+    "口口#\n#   #\n#口口\n",
+  )
+
+  expect trace_outline(text) == trace_outline(square)
+}
+
+test "a drawing of any size is scaled to the grid" {
+  large = "{"#".repeat(401)}\n" + "#{" ".repeat(399)}#\n".repeat(199) + "#".repeat(401)
+  expect trace_outline(large) == trace_outline(square)
+}
+
+test "a drawing keeps its proportions" {
+  wide = trace_outline("+-------+\n|       |\n+-------+")
+  expect wide.right == 127 and wide.bottom == 64
+
+  tall = trace_outline("+-+\n| |\n+-+")
+  expect tall.right == 64 and tall.bottom == 127
+}
+
+test "marks that touch at a corner are joined by a straight line" {
+  outline = trace_outline("#\n #")
+  expect outline.is_line.count(is_line => is_line) == 128
+  expect every y in 0..side { outline.is_line[grid.cell_at((64 * y + 63) / 127, y)] }
+}
+
+expect trace_outline("###\n###").is_line.all(is_line => is_line)
+
+expect trace_outline("") fails :empty
+expect trace_outline(" \n\n") fails :empty
+expect trace_outline(" #\n") fails :empty
+expect trace_outline("###\n#\t#\n###") fails :has_tab(2)
+
+test "any text is traced or refused" (text: Text) {
+  outline = trace_outline(text) catch _ { return }
+  expect max(outline.right, outline.bottom) == side - 1
+}

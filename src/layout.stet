@@ -1,0 +1,121 @@
+// Finds the skin inside an outline, and puts the mallet and the pickup on it.
+import ./drawing { Outline }
+import ./grid { Cell, Mask, cell_count, side }
+
+type Percent = F64 where 0.0 <= it <= 100.0
+
+// A place in the drawing, measured from its leftmost and topmost marks.
+pub data Point { across: Percent, down: Percent }
+
+pub Point is Shown {
+  fn text(self) -> Text { "{@across},{@down}" }
+}
+
+pub Point is FromText {
+  misfit = "has to be two percentages, across and down, such as 40,65"
+
+  fn read(text: Str) -> Point? {
+    (across, some(down)) = text.cut(',') else return none
+    Point { across: try read_percent(across), down: try read_percent(down) }
+  }
+}
+
+fn read_percent(text: Str) -> Percent? { Percent.of(try text.trim().to_float()) }
+
+pub table Misplaced | message: LogLine {
+  nothing_enclosed  | "the outline encloses nothing. Close any gap, and leave the inside blank"
+  strike_on_rim     | "the strike point is on the rim"
+  strike_outside    | "the strike point is outside the outline, or the outline has a gap"
+  pickup_off_skin   | "the pickup isn't on the skin that's struck"
+}
+
+pub data Layout { mask: Mask, strike: Cell, pickup: Cell }
+
+// The skin is the enclosed area that's struck. With no strike point, it's the largest one.
+pub fn lay_out(outline: Outline, strike: Point?, pickup: Point?) -> Layout {
+  strike_cell = if strike is some(point) { point.cell_in(outline) } else { default_strike(outline) }
+  if outline.is_line[strike_cell] { fail Misplaced.strike_on_rim }
+
+  var is_skin = List.filled(cell_count, false)
+  if not is_enclosed(flood(outline, strike_cell, edit is_skin)) { fail Misplaced.strike_outside }
+
+  // Every mode that a strike stirs can be heard at the strike itself.
+  pickup_cell = pickup.map(point => point.cell_in(outline)) else strike_cell
+  if not is_skin[pickup_cell] { fail Misplaced.pickup_off_skin }
+
+  Layout { mask: Mask { is_skin }, strike: strike_cell, pickup: pickup_cell }
+}
+
+fn Point.cell_in(self, outline: Outline) -> Cell {
+  grid.cell_at(percent_of(@across, outline.right), percent_of(@down, outline.bottom))
+}
+
+fn percent_of(percent: Percent, whole: Int) -> Int {
+  (percent * F64(whole) / 100.0).round().to_int() else panic("a percentage is finite")
+}
+
+// Returns the cells that a wave could reach from `start` without crossing a line, and marks them.
+fn flood(outline: Outline, start: Cell, edit is_reached: [Bool]) -> List<Cell> {
+  require is_reached.size == cell_count
+
+  var area: List<Cell> = [start], next = 0
+  is_reached[start] = true
+  while area.get(next) is some(cell) {
+    next += 1
+    for neighbor in neighbors_of(cell) {
+      if outline.is_line[neighbor] or is_reached[neighbor] { continue }
+      is_reached[neighbor] = true
+      area.push(neighbor)
+    }
+  }
+
+  area
+}
+
+fn neighbors_of(cell: Cell) -> List<Cell> {
+  var neighbors = List<Cell>()
+  if grid.column_of(cell) > 0 { neighbors.push(cell - 1) }
+  if grid.column_of(cell) < side - 1 { neighbors.push(cell + 1) }
+  if grid.row_of(cell) > 0 { neighbors.push(cell - side) }
+  if grid.row_of(cell) < side - 1 { neighbors.push(cell + side) }
+  neighbors
+}
+
+fn is_enclosed(area: [Cell]) -> Bool { not area.any(cell => grid.is_on_border(cell)) }
+
+fn largest_area(outline: Outline) -> List<Cell> {
+  var largest = List<Cell>(), is_seen = copy outline.is_line
+  for cell in 0..cell_count {
+    if is_seen[cell] { continue }
+    area = flood(outline, cell, edit is_seen)
+    if area.size > largest.size and is_enclosed(area) { largest = area }
+  }
+
+  largest
+}
+
+// Starts from the cell that's farthest from the rim, and goes part of the way back, at an odd
+// angle. A strike at the very middle of a symmetrical drum would miss most of its overtones.
+fn default_strike(outline: Outline) -> Cell {
+  area = largest_area(outline)
+  depths = depths_in(area)
+  middle = area.max_by(cell => depths[cell]) else fail Misplaced.nothing_enclosed
+  depth = depths[middle]
+  grid.cell_at(grid.column_of(middle) - depth * 2 / 5, grid.row_of(middle) + depth / 6)
+}
+
+// For each cell, the number of moves along rows and columns that it takes to leave an enclosed
+// area.
+fn depths_in(area: [Cell]) -> List<Int> {
+  var depths = List.filled(cell_count, 0)
+  cells = area.sorted()
+  for cell in cells {
+    depths[cell] = min(depths[cell - 1], depths[cell - side]) + 1
+  }
+
+  for cell in reverse cells {
+    depths[cell] = min(depths[cell], min(depths[cell + 1], depths[cell + side]) + 1)
+  }
+
+  depths
+}
