@@ -1,7 +1,8 @@
 // Strikes a drum with a mallet, and records the skin's velocity at the pickup.
 import math { pi }
 import ./fast
-import ./grid { Cell, Mask }
+import ./grid { Cell }
+import ./layout { Layout }
 import ./skin { Skin }
 import ./tuning { Tuning, sample_rate }
 
@@ -16,7 +17,7 @@ pub table Mallet | radius: F64 | contact: Duration {
 // The two give the same samples.
 pub type Engine = vector | plain
 
-pub data Drum { mask: Mask, tuning: Tuning, mallet: Mallet, strike: Cell, pickup: Cell }
+pub data Drum { layout: Layout, tuning: Tuning, mallet: Mallet }
 
 // The steps for this many samples are taken together.
 const samples_per_batch = 4096
@@ -25,9 +26,9 @@ pub fn Drum.record(self, sample_count: Size, engine: Engine) -> List<F32> {
   claim result.size == sample_count
 
   steps_per_sample = @tuning.steps_per_sample()
-  var skin = Skin.at_rest(@mask), samples = List<F32>()
+  var skin = Skin.at_rest(@layout.mask), samples = List<F32>()
   while samples.size < sample_count {
-    invariant skin.mask == @mask and skin.rim_is_still()
+    invariant skin.mask == @layout.mask and skin.rim_is_still()
 
     count = min(samples_per_batch, sample_count - samples.size)
     var heard = List.filled(count * steps_per_sample, F32(0))
@@ -54,10 +55,10 @@ fn Drum.play(self, edit skin: Skin, steps_taken: Size, engine: Engine, edit hear
   for time in 0..pushes {
     force = bump(2.0 * (F64(steps_taken + time) + 0.5) / F64(contact_steps) - 1.0)
     for (cell, share) in patch { skin.push(cell, F32(force * share), step) }
-    engine.run(edit skin, step, @pickup, edit heard[time..time + 1])
+    engine.run(edit skin, step, @layout.pickup, edit heard[time..time + 1])
   }
 
-  engine.run(edit skin, step, @pickup, edit heard[pushes..])
+  engine.run(edit skin, step, @layout.pickup, edit heard[pushes..])
 }
 
 // The cells under the mallet, each with its share of the force at the center.
@@ -65,8 +66,8 @@ fn Drum.patch(self) -> List<(Cell, F64)> {
   radius = @mallet.radius / @tuning.size * F64(grid.side - 1)
   var patch = List<(Cell, F64)>()
   for cell in 0..grid.cell_count {
-    across = F64(grid.column_of(cell) - grid.column_of(@strike))
-    down = F64(grid.row_of(cell) - grid.row_of(@strike))
+    across = F64(grid.column_of(cell) - grid.column_of(@layout.strike))
+    down = F64(grid.row_of(cell) - grid.row_of(@layout.strike))
     distance = (across * across + down * down).sqrt()
     if distance < radius { patch.push((cell, bump(distance / radius))) }
   }

@@ -1,7 +1,10 @@
+import ./grid { Mask }
+
 // A small square of skin, which is quick to simulate.
 fn small_drum(tuning: Tuning, mallet: Mallet) -> Drum {
   mask = Mask.of((x, y) => x < 15 and y < 15)
-  Drum { mask, tuning, mallet, strike: grid.cell_at(5, 6), pickup: grid.cell_at(5, 6) }
+  strike = grid.cell_at(5, 6)
+  Drum { layout: Layout { mask, strike, pickup: strike }, tuning, mallet }
 }
 
 fn peak(samples: [F32]) -> F32 {

@@ -29,6 +29,10 @@ pub table Misplaced | message: LogLine {
   pickup_off_skin   | "the pickup isn't on the skin that's struck"
 }
 
+pub Misplaced is Shown {
+  fn text(self) -> LogLine { @message }
+}
+
 pub data Layout { mask: Mask, strike: Cell, pickup: Cell }
 
 // The skin is the enclosed area that's struck. With no strike point, it's the largest one.
