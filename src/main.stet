@@ -5,23 +5,27 @@ import system
 import ./drawing
 import ./drum { Drum, Mallet }
 import ./layout { Point }
+import ./shapes { Shape }
+import ./sketch
 import ./tuning { Damping, Meters, Tension, Tuning, sample_rate }
 import ./wav
 
 // Turns a drawn outline into the sound of a drum with that shape.
 type Command =
   | play(drawing: cli.FileOrDash, Play)  // strike the drum in a drawing, and write its sound
+  | shape(name: Shape)  // print a circle, square, triangle, star, kidney, heart or ring
 
 data Play {
-  out: cli.FileOrDash,        // the WAV file to write
-  strike: Point?,             // where to strike, in percent across and down the drawing
-  pickup: Point?,             // where to listen, if not at the strike point
+  out: cli.FileOrDash,  // the WAV file to write
+  strike: Point?,  // where to strike, in percent across and down the drawing
+  pickup: Point?,  // where to listen, if not at the strike point
   tension: Tension = 2000.0,  // in newtons per meter, from 100 to 20000
-  damping: Damping = 3.0,     // the sound falls by 1/e this many times a second: 0, or 0.1 to 100
-  size: Meters = 0.5,         // the drum's longer side in meters, from 0.1 to 2
-  mallet: Mallet = :medium,   // a softer one stirs fewer overtones
-  seconds: Seconds = 2.0,     // how long to record
-  plain: Bool,                // use the slow cell-by-cell code, which gives the same sound
+  damping: Damping = 3.0,  // the sound falls by 1/e this many times a second: 0, or 0.1 to 100
+  size: Meters = 0.5,  // the drum's longer side in meters, from 0.1 to 2
+  mallet: Mallet = :medium,  // a softer one stirs fewer overtones
+  seconds: Seconds = 2.0,  // how long to record
+  show: Bool,  // sketch the skin, the strike (X) and the pickup (O) on standard error
+  plain: Bool,  // use the slow cell-by-cell code, which gives the same sound
 }
 
 // A WAV file holds about 13 and a half hours.
@@ -53,6 +57,7 @@ fn main() -> u8 {
 fn run(command: Command) {
   match command {
     :play(source, options) => play(source.path(), options)
+    :shape(shape) => Console.print(shape.drawing().trim_end())
   }
 }
 
@@ -60,6 +65,8 @@ fn play(source: Path?, options: Play) {
   out = options.out.path()
   text = read_drawing(source, out)
   drum = build_drum(text, options) catch e { fail Failure { exit: :bad_drawing, message: "{e}" } }
+  if options.show { io.print_error(sketch.of(drum.layout)) }
+
   sample_count = (options.seconds * F64(sample_rate)).round().to_int() else panic("it's in range")
   samples = drum.record(sample_count, if options.plain { :plain } else { :vector })
   io.save_or_print(out, add => add(wav.encode(samples))) catch e {

@@ -97,3 +97,26 @@ test "whatever fails, the sound file is the old one or the new one" with scenari
     check_all_or_nothing("play strip -o out.wav --seconds 0.001 --plain")
   })
 }
+
+test "a shape that's printed can be played" with scenarios {
+  with_tool(() => {
+    star = run_command("shape star")
+    expect star.exit_code == 0 and star.stdout.ends_with("#\n")
+    expect run_command("play - -o out.wav --seconds 0.001 --plain", input: star.stdout)
+      == CommandResult {}
+  })
+}
+
+test "an unknown shape is refused, with a list of the known ones" with scenarios {
+  with_tool(() => expect_refusal("shape blob", 2, "star, kidney"))
+}
+
+test "--show sketches the drum on standard error" with scenarios {
+  with_tool(() => {
+    result =
+      run_command("play strip -o out.wav --seconds 0.001 --strike 25,50 --pickup 75,50 --show")
+    dots = ".".repeat(64) + "\n"
+    marks = "{".".repeat(16)}X{".".repeat(30)}O{".".repeat(16)}\n"
+    expect result == CommandResult { stderr: dots.repeat(3) + marks + dots.repeat(2) }
+  })
+}
