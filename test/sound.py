@@ -1,0 +1,78 @@
+#!/usr/bin/env python3
+# Listens to the built program at full size. Only here do real vector instructions run.
+import cmath
+import math
+import os
+import struct
+import subprocess
+import wave
+
+PROGRAM = os.environ["PROGRAM"]
+RATE = 44100
+
+
+def play(shape, *options):
+    drawing = subprocess.run([PROGRAM, "shape", shape], check=True, stdout=subprocess.PIPE).stdout
+    subprocess.run([PROGRAM, "play", "-", "-o", "out.wav", *options], input=drawing, check=True)
+    with wave.open("out.wav") as sound:
+        assert sound.getparams()[:3] == (1, 2, RATE)
+        count = sound.getnframes()
+        return struct.unpack(f"<{count}h", sound.readframes(count))
+
+
+def peak(samples):
+    return max(map(abs, samples))
+
+
+def loudest_pitch_near(samples, pitch):
+    """Returns the strongest frequency within 4% of the pitch, to 0.1%."""
+    tapered = [s * math.sin(math.pi * at / len(samples)) ** 2 for at, s in enumerate(samples)]
+
+    def strength(hertz):
+        turn = -2j * math.pi * hertz / RATE
+        return abs(sum(s * cmath.exp(turn * at) for at, s in enumerate(tapered)))
+
+    return max((pitch * (1 + step / 1000) for step in range(-40, 41)), key=strength)
+
+
+def expect_pitches(samples, pitches, tolerance):
+    for pitch in pitches:
+        heard = loudest_pitch_near(samples, pitch)
+        assert abs(heard / pitch - 1) <= tolerance, f"expected {pitch} Hz, but heard {heard} Hz"
+
+
+def wave_speed(tension):
+    return math.sqrt(tension / 0.26)
+
+
+# The spec's size: 88,200 steps. The default damping takes off at least 39 dB in 1.5 s.
+star = play("star")
+assert len(star) == 2 * RATE and peak(star) == 29204
+assert star == play("star", "--plain")
+assert 0 < peak(star[3 * RATE // 2 :]) < peak(star) * math.exp(-3 * 1.5)
+
+# A square's pitches are known exactly. This one takes two steps for each sample.
+square = play("square", "--size", "0.3", "--tension", "3000", "--seconds", "0.25")
+modes = [(1, 1), (1, 2), (2, 2)]
+expect_pitches(square, [wave_speed(3000) * math.hypot(*mode) / (2 * 0.3) for mode in modes], 0.002)
+
+# A circle's come from the zeros of Bessel functions. Drawn in characters, it's a little small.
+circle = play("circle", "--seconds", "0.25")
+zeros = [2.4048, 3.8317, 5.1356]
+expect_pitches(circle, [wave_speed(2000) * zero / (math.pi * 0.5) for zero in zeros], 0.02)
+
+# At each corner of the settings, the two engines agree.
+for size in ["0.1", "2"]:
+    for tension in ["100", "20000"]:
+        for damping in ["0", "100"]:
+            options = ["--size", size, "--tension", tension, "--damping", damping]
+            options += ["--seconds", "0.01", "--mallet", "hard"]
+            assert play("kidney", *options) == play("kidney", *options, "--plain"), options
+
+# With no damping, and as tight as one step per sample allows, a drum neither grows nor fades.
+ringing = play("square", "--damping", "0", "--tension", "3840", "--mallet", "hard")
+early, late = (sum(s * s for s in part) for part in (ringing[4410:44100], ringing[48510:]))
+assert 0.8 < late / early < 1.25, late / early
+
+# The most damping ends in silence.
+assert peak(play("square", "--damping", "100", "--seconds", "0.25")[8820:]) == 0
