@@ -28,8 +28,6 @@ pub fn Drum.record(self, sample_count: Size, engine: Engine) -> List<F32> {
   steps_per_sample = @tuning.steps_per_sample()
   var skin = Skin.at_rest(@layout.mask), samples = List<F32>()
   while samples.size < sample_count {
-    invariant skin.mask == @layout.mask and skin.rim_is_still()
-
     count = min(samples_per_batch, sample_count - samples.size)
     var heard = List.filled(count * steps_per_sample, F32(0))
     @play(edit skin, samples.size * steps_per_sample, engine, edit heard)

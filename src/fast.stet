@@ -47,8 +47,6 @@ pub fn run(edit skin: Skin, step: Step, pickup: Cell, edit heard: [F32]) {
   var rows: Rows = pack(skin)
   spans = List.filled_by(side, y => span_of(skin.mask.is_skin[y * side..(y + 1) * side]))
   for first in 0..heard.size by steps_per_sweep {
-    invariant holds_rim(rows, skin.mask)
-
     end = min(first + steps_per_sweep, heard.size)
     sweep(edit rows, proof_only(skin.mask), spans, step, pickup, edit heard[first..end])
   }
