@@ -15,3 +15,15 @@
 5. The drum that I hear is the one that I drew, at the pitch that physics gives it.
 6. The sound file opens in an ordinary player, and never clips.
 7. My drawing is never overwritten, and a run that fails leaves no half-written sound.
+
+## Other rules
+- The rim runs through the middle of each mark. Every mark counts toward the drawing's size, so a
+  caption makes the drum smaller. Blank margins don't count.
+- A drawing is UTF-8. A tab is refused, since its width is unknown, and a wide character is two
+  marks.
+- A strike on the rim or outside it is refused, and so is a pickup that isn't on the struck skin.
+- The sound is mono, 16-bit and 44,100 samples a second. Its loudest sample is always 1 dB below
+  full scale, so two files don't show which drum is louder.
+- A recording lasts from 0.001 to 48,000 seconds, which is about all that a WAV file holds. It's kept
+  in memory until it's written, at about 16 MB a minute.
+- An existing sound file is replaced without asking.
