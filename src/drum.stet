@@ -1,10 +1,10 @@
 // Strikes a drum with a mallet, and records the skin's velocity at the pickup.
 import math { pi }
-import ./fast
-import ./grid { Cell }
+import ./fast { Sheet }
+import ./grid { Cell, Mask }
 import ./layout { Layout }
 import ./skin { Skin }
-import ./tuning { Tuning, sample_rate }
+import ./tuning { Step, Tuning, sample_rate }
 
 // A mallet presses on a round patch, with a force that swells and dies away. A softer one is wider
 // and stays longer, and so stirs fewer overtones. The radius is in meters.
@@ -26,11 +26,11 @@ pub fn Drum.record(self, sample_count: Size, engine: Engine) -> List<F32> {
   claim result.size == sample_count
 
   steps_per_sample = @tuning.steps_per_sample()
-  var skin = Skin.at_rest(@layout.mask), samples = List<F32>()
+  var head = engine.head_at_rest(@layout.mask), samples = List<F32>()
   while samples.size < sample_count {
     count = min(samples_per_batch, sample_count - samples.size)
     var heard = List.filled(count * steps_per_sample, F32(0))
-    @play(edit skin, samples.size * steps_per_sample, engine, edit heard)
+    @play(edit head, samples.size * steps_per_sample, edit heard)
 
     for sample in 0..count {
       steps = heard[sample * steps_per_sample..][..steps_per_sample]
@@ -42,9 +42,8 @@ pub fn Drum.record(self, sample_count: Size, engine: Engine) -> List<F32> {
 }
 
 // Takes a step for each item of `heard`. While the mallet touches the skin, it pushes before each.
-fn Drum.play(self, edit skin: Skin, steps_taken: Size, engine: Engine, edit heard: [F32]) {
-  proved require skin.rim_is_still()
-  claim skin.mask == old skin.mask and skin.rim_is_still()
+fn Drum.play(self, edit head: Head, steps_taken: Size, edit heard: [F32]) {
+  claim if (old head).plain_rim_is_still() { head.plain_rim_is_still() }
 
   step = @tuning.step()
   patch = @patch()
@@ -52,11 +51,11 @@ fn Drum.play(self, edit skin: Skin, steps_taken: Size, engine: Engine, edit hear
   pushes = (contact_steps - steps_taken).clamp(0, heard.size)
   for time in 0..pushes {
     force = bump(2.0 * (F64(steps_taken + time) + 0.5) / F64(contact_steps) - 1.0)
-    for (cell, share) in patch { skin.push(cell, F32(force * share), step) }
-    engine.run(edit skin, step, @layout.pickup, edit heard[time..time + 1])
+    for (cell, share) in patch { head.push(cell, F32(force * share), step) }
+    head.run(step, @layout.pickup, edit heard[time..time + 1])
   }
 
-  engine.run(edit skin, step, @layout.pickup, edit heard[pushes..])
+  head.run(step, @layout.pickup, edit heard[pushes..])
 }
 
 // The cells under the mallet, each with its share of the force at the center.
@@ -76,12 +75,40 @@ fn Drum.patch(self) -> List<(Cell, F64)> {
 // A smooth hill, which is 1 at 0 and falls to 0 at -1 and 1.
 fn bump(x: F64) -> F64 { 0.5 + 0.5 * (pi * x).cos() }
 
-fn Engine.run(self, edit skin: Skin, step: tuning.Step, pickup: Cell, edit heard: [F32]) {
-  proved require skin.rim_is_still()
-  claim skin.mask == old skin.mask and skin.rim_is_still()
+// The skin, in the form that an engine works on.
+type Head = vector(Sheet) | plain(Skin)
+
+fn Engine.head_at_rest(self, mask: Mask) -> Head {
+  claim result.plain_rim_is_still()
 
   match self {
-    :vector => fast.run(edit skin, step, pickup, edit heard)
-    :plain => skin.run(step, pickup, edit heard)
+    :vector => :vector(Sheet.at_rest(mask))
+    :plain => :plain(Skin.at_rest(mask))
+  }
+}
+
+// A Sheet's rim is covered by its own claims.
+spec fn Head.plain_rim_is_still(self) -> Bool {
+  match self {
+    :vector(_) => true
+    :plain(skin) => skin.rim_is_still()
+  }
+}
+
+fn Head.push(edit self, cell: Cell, speed: F32, step: Step) {
+  claim if (old self).plain_rim_is_still() { @plain_rim_is_still() }
+
+  match edit self {
+    :vector(sheet) => sheet.push(cell, speed, step)
+    :plain(skin) => skin.push(cell, speed, step)
+  }
+}
+
+fn Head.run(edit self, step: Step, pickup: Cell, edit heard: [F32]) {
+  claim if (old self).plain_rim_is_still() { @plain_rim_is_still() }
+
+  match edit self {
+    :vector(sheet) => sheet.run(step, pickup, edit heard)
+    :plain(skin) => skin.run(step, pickup, edit heard)
   }
 }

@@ -1,5 +1,7 @@
 import random
 
+import ./grid { Coordinate }
+import ./skin { Skin }
 import ./tuning { Tuning }
 
 // A skin that's moving everywhere, with rim scattered through a box that may be the whole grid.
@@ -14,6 +16,38 @@ fn restless_skin(seed: u32, corners: [Coordinate; 4], step: Step, speed: F32) ->
 
   for cell in 0..grid.cell_count { skin.push(cell, speed * F32(rng.float() - 0.5), step) }
   skin
+}
+
+fn sheet_of(skin: Skin) -> Sheet {
+  var sheet = Sheet.at_rest(skin.mask)
+  for cell in 0..grid.cell_count {
+    if not skin.mask.is_skin[cell] { continue }
+    place = sheet.place_of(cell)
+    sheet.cells[place] = skin.pull[cell]
+    sheet.cells[place + velocity_part] = skin.velocity[cell]
+  }
+
+  sheet
+}
+
+fn Sheet.part(self, part: Int) -> List<F32> {
+  List.filled_by(grid.cell_count, cell => {
+    if @tiling.rows.top <= grid.row_of(cell) < @tiling.rows.bottom {
+      @cells[@place_of(cell) + part]
+    } else {
+      0.0
+    }
+  })
+}
+
+// Does the job of Skin.run by way of a Sheet.
+fn run(edit skin: Skin, step: Step, pickup: Cell, edit heard: [F32]) {
+  tested claim same as Skin.run
+
+  var sheet = sheet_of(skin)
+  sheet.run(step, pickup, edit heard)
+  skin.pull = sheet.part(pull_part(heard.size))
+  skin.velocity = sheet.part(velocity_part)
 }
 
 fn bits_of(values: [F32]) -> List<u32> { values.map(value => value.bits()) }
@@ -35,7 +69,7 @@ fn expect_same_as_plain(start: Skin, step: Step, pickup: Cell, steps: Size) {
 const usual_step = Tuning { size: 0.5, tension: 2000.0, damping: 3.0 }.step()
 const whole_grid: [Coordinate; 4] = [0, 0, side - 1, side - 1]
 
-type FewSteps = Int where 0 <= it <= 3 * steps_per_sweep
+type FewSteps = Int where 0 <= it <= 36
 
 test "any skin matches the plain version bit for bit, and its rim stays still" (
   seed: u32,
@@ -52,9 +86,9 @@ test "any skin matches the plain version bit for bit, and its rim stays still" (
   )
 }
 
-test "so does the whole grid, for whole and partial sweeps, wherever the pickup is" {
+test "so does the whole grid, for odd and even numbers of steps, wherever the pickup is" {
   pickup = each(0, grid.cell_at(1, 1), grid.cell_at(126, 126), grid.cell_count - 1)
-  steps = each(1, steps_per_sweep, 2 * steps_per_sweep + 1)
+  steps = each(1, 12, 25)
   expect_same_as_plain(restless_skin(1, whole_grid, usual_step, 1.0), usual_step, pickup, steps)
 }
 
