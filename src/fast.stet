@@ -4,8 +4,10 @@
 //   blocks that have no skin are left out.
 // - The work goes down a column of blocks at a time, so that a block's pull stays in a register
 //   while it serves as the neighbor of those above and below it.
-// - A few rows take many steps before the next few do, as tiling.stet lays out.
+// - A few rows take many steps before the next few do, as tiling.stet lays out. The four tiles of a
+//   phase run on a thread each.
 import masks
+import parallel
 import ./grid { Cell, Mask, side }
 import ./skin { least_speed }
 import ./tiling { Rows, Tile, Tiling, tile_count, tiles_per_phase }
@@ -85,27 +87,36 @@ pub fn Sheet.run(edit self, step: Step, pickup: Cell, edit heard: [F32]) {
   claim @mask == old @mask
   tested claim if (old self).rim_is_still() { @rim_is_still() }
 
-  heard.fill(0.0)
-  (depth, shelf) = (@tiling.depth, shelf_size(@tiling))
+  (tiling, shelf) = (@tiling, shelf_size(@tiling))
   job = Job {
-    tiling: @tiling,
+    tiling,
     step,
     pickup: if @mask.is_skin[pickup] { pickup } else { none },
     steps_taken: @steps_taken,
   }
 
-  for phase in 0..heard.size.ceil_div(depth) + 1 {
-    for tile in phase % 2..tile_count by 2 {
-      edit shelves = @cells[tile * shelf..(tile + 2) * shelf]
+  // Each thread has its own record of the pickup, which is zero where another had that row.
+  count = heard.size
+  var records = List.filled(tiles_per_phase * count, F32(0))
+  (charts, skin_lanes) = (@charts[..], @skin_lanes[..])
+  for phase in 0..count.ceil_div(tiling.depth) + 1 {
+    edit shelves = @cells[phase % 2 * shelf..]
+    parallel.each_index(tiles_per_phase, k => {
+      tile = 2 * k + phase % 2
       job.advance_tile(
         tile,
-        (phase - 1) * depth,
-        @charts[tile],
-        @skin_lanes,
-        edit shelves,
-        edit heard,
+        (phase - 1) * tiling.depth,
+        charts[tile],
+        skin_lanes,
+        edit shelves.chunk(k, 2 * shelf),
+        edit records.chunk(k, count),
       )
-    }
+    })
+  }
+
+  heard.fill(0.0)
+  for k in 0..tiles_per_phase {
+    for time in 0..count { heard[time] += records[k * count + time] }
   }
 
   @steps_taken += heard.size

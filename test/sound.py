@@ -1,5 +1,5 @@
 #!/usr/bin/env python3
-# Listens to the built program at full size. Only here do real vector instructions run.
+# Listens to the built program at full size. Only here do real vector instructions and threads run.
 import cmath
 import math
 import os
@@ -11,9 +11,11 @@ PROGRAM = os.environ["PROGRAM"]
 RATE = 44100
 
 
-def play(shape, *options):
+def play(shape, *options, cores=None):
+    env = os.environ | {"STET_CORES": str(cores)} if cores else None
     drawing = subprocess.run([PROGRAM, "shape", shape], check=True, stdout=subprocess.PIPE).stdout
-    subprocess.run([PROGRAM, "play", "-", "-o", "out.wav", *options], input=drawing, check=True)
+    command = [PROGRAM, "play", "-", "-o", "out.wav", *options]
+    subprocess.run(command, input=drawing, env=env, check=True)
     with wave.open("out.wav") as sound:
         assert sound.getparams()[:3] == (1, 2, RATE)
         count = sound.getnframes()
@@ -50,6 +52,13 @@ star = play("star")
 assert len(star) == 2 * RATE and peak(star) == 29204
 assert star == play("star", "--plain")
 assert 0 < peak(star[3 * RATE // 2 :]) < peak(star) * math.exp(-3 * 1.5)
+
+# Every shape gives the plain code's samples, however many threads share it.
+for shape in ["circle", "square", "triangle", "star", "kidney", "heart", "ring"]:
+    options = ["--seconds", "0.1", "--pickup", "70,50" if shape != "triangle" else "60,70"]
+    plain = play(shape, *options, "--plain")
+    for cores in [1, 2, 3, 4, 8]:
+        assert play(shape, *options, cores=cores) == plain, (shape, cores)
 
 # A square's pitches are known exactly. This one takes two steps for each sample.
 square = play("square", "--size", "0.3", "--tension", "3000", "--seconds", "0.25")
