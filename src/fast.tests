@@ -31,13 +31,7 @@ fn sheet_of(skin: Skin) -> Sheet {
 }
 
 fn Sheet.part(self, part: Int) -> List<F32> {
-  List.filled_by(grid.cell_count, cell => {
-    if @tiling.rows.top <= grid.row_of(cell) < @tiling.rows.bottom {
-      @cells[@place_of(cell) + part]
-    } else {
-      0.0
-    }
-  })
+  List.filled_by(grid.cell_count, cell => @value_at(cell, part))
 }
 
 // Does the job of Skin.run by way of a Sheet.

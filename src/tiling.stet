@@ -7,10 +7,18 @@
 //
 // A wave moves one row in a step, so a tile needs nothing from the others in its phase. They don't
 // even read the same rows.
+//
+// Tiles 0 and 1 run on one core, 2 and 3 on the next, and so on. So an even tile's upper half and
+// an odd tile's lower half come from another core's cache, which is slow. A tile is therefore cut
+// into slanting slices, and starts with the one that needs the fewest of those rows.
 import ./grid { side }
 
 pub const tiles_per_phase = 4
 pub const tile_count = 2 * tiles_per_phase
+
+// In pairs of rows.
+const first_slice_width = 3
+const slice_width = 6
 
 pub type Tile = Int where 0 <= it < tile_count
 
@@ -20,33 +28,85 @@ pub type Depth = Int where 1 <= it <= side
 // The rows from `top` up to `bottom`.
 pub data Rows { top: Int, bottom: Int }
 
-// `rows` are those of the skin, with one of rim above and below. Tile 0 starts on the row
-// `first_middle` and those above it.
-pub data Tiling { rows: Rows, first_middle: Int, depth: Depth }
+// One of a tile's steps, in an even number of rows.
+pub data Pass { step: Size, rows: Rows }
+
+// Tile 0 starts on the row `first_middle` and those above it.
+pub data Tiling { skin: Rows, first_middle: Int, depth: Depth }
 
 // `work` has the amount of skin in each row.
 pub fn Tiling.of(work: [Int]) -> Tiling {
-  top = (work.find_where(amount => amount > 0) else 1) - 1
-  bottom = (work.find_last_where(amount => amount > 0) else 0) + 2
-  spacing = max((bottom - top) / tile_count, 2)
-  Tiling { rows: Rows { top, bottom }, first_middle: top + spacing / 2, depth: spacing - 1 }
+  top = work.find_where(amount => amount > 0) else 0
+  bottom = (work.find_last_where(amount => amount > 0) else 0) + 1
+  spacing = max((bottom - top + 2) / tile_count, 2)
+  Tiling { skin: Rows { top, bottom }, first_middle: top - 1 + spacing / 2, depth: spacing - 1 }
 }
 
-// The rows that a tile advances in one of its steps. Those outside `rows` have no skin.
-pub fn Tiling.rows_in_step(self, tile: Tile, step: Int) -> Rows {
-  @rows_within(tile, min(step + 1, 2 * @depth - step))
+// All of a tile's work, in order. A pass may have a row without skin at each end.
+pub fn Tiling.passes(self, tile: Tile) -> List<Pass> {
+  var passes = List<Pass>(), start = 0
+  while start < @depth {
+    end = start + if start == 0 { first_slice_width } else { slice_width }
+    for step in 0..2 * @depth {
+      var rows = @rows_in_step(tile, step)
+      (near, far) = (@slice_edge(tile, start, step), @slice_edge(tile, end, step))
+      if tile % 2 == 0 {
+        if start > 0 { rows.bottom = min(rows.bottom, near) }
+        if end < @depth { rows.top = max(rows.top, far) }
+      } else {
+        if start > 0 { rows.top = max(rows.top, near) }
+        if end < @depth { rows.bottom = min(rows.bottom, far) }
+      }
+
+      if rows.top < rows.bottom { passes.push(Pass { step, rows }) }
+    }
+
+    start = end
+  }
+
+  passes
 }
 
-// The rows that a tile reads or writes.
-pub fn Tiling.rows_used(self, tile: Tile) -> Rows { @rows_within(tile, @spacing()) }
+// Where the slices with so many pairs of rows end in a step. The edge backs away from the other
+// core's rows as fast as a wave, and by one more row where the tile starts to narrow, which keeps
+// the pairs whole.
+fn Tiling.slice_edge(self, tile: Tile, pairs: Int, step: Int) -> Int {
+  reach = 2 * pairs - 1 - step - Int(step >= @depth)
+  if tile % 2 == 0 { @middle(tile) - reach } else { @middle(tile) + reach }
+}
 
-fn Tiling.rows_within(self, tile: Tile, reach: Int) -> Rows {
-  middle = @first_middle + tile * @spacing()
+fn Tiling.rows_in_step(self, tile: Tile, step: Int) -> Rows {
+  reach = min(step + 1, 2 * @depth - step)
+  (top, bottom) = (@middle(tile) - reach, @middle(tile) + reach)
+  skin_top = @skin.top - (@skin.top - top).floor_mod(2)
+  skin_bottom = @skin.bottom + (@skin.bottom - top).floor_mod(2)
   Rows {
-    top: if tile == 0 { min(@rows.top, middle - reach) } else { middle - reach },
-    bottom: if tile == tile_count - 1 { max(@rows.bottom, middle + reach) } else { middle + reach },
+    top: if tile == 0 { skin_top } else { max(top, skin_top) },
+    bottom: if tile == tile_count - 1 { skin_bottom } else { min(bottom, skin_bottom) },
   }
 }
+
+// The rows that a tile may read or write.
+pub fn Tiling.rows_used(self, tile: Tile) -> Rows {
+  (top, bottom) = (@middle(tile) - @spacing(), @middle(tile) + @spacing())
+  Rows {
+    top: if tile == 0 { min(top, @skin.top - 2) } else { top },
+    bottom: if tile == tile_count - 1 { max(bottom, @skin.bottom + 2) } else { bottom },
+  }
+}
+
+// The rows that another core had last, in the order that a tile needs them.
+pub fn Tiling.arriving_rows(self, tile: Tile) -> List<Int> {
+  if tile == 0 or tile == tile_count - 1 { return [] }
+
+  List.filled_by(@spacing(), n => if tile % 2 == 0 {
+    @middle(tile) - 1 - n
+  } else {
+    @middle(tile) + n
+  })
+}
+
+fn Tiling.middle(self, tile: Int) -> Int { @first_middle + tile * @spacing() }
 
 // The rows between the middles of two tiles.
 fn Tiling.spacing(self) -> Int { @depth + 1 }
@@ -61,7 +121,7 @@ pub fn Tiling.slots_per_shelf(self) -> Int {
 // Where a row is stored. Tile 0's rows end with its second shelf, and may spill onto its first.
 pub fn Tiling.slot_of(self, y: Int) -> Int {
   shelf = ((y - @first_middle).floor_div(@spacing()) + 1).clamp(1, tile_count - 1)
-  below_middle = y - (@first_middle + (shelf - 1) * @spacing())
+  below_middle = y - @middle(shelf - 1)
   if shelf == 1 {
     2 * @slots_per_shelf() - @spacing() + below_middle
   } else {

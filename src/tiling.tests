@@ -2,8 +2,8 @@ type Row = Int where 0 <= it < side
 type SmallDepth = Int where 1 <= it <= 20
 
 fn any_tiling(ends: [Row; 2], first_middle: i8, depth: SmallDepth) -> Tiling {
-  rows = Rows { top: min(ends[0], ends[1]), bottom: max(ends[0], ends[1]) + 1 }
-  Tiling { rows, first_middle, depth }
+  skin = Rows { top: min(ends[0], ends[1]), bottom: max(ends[0], ends[1]) + 1 }
+  Tiling { skin, first_middle, depth }
 }
 
 test "each row takes each step once, while its neighbors still have the pull that it needs" (
@@ -12,27 +12,29 @@ test "each row takes each step once, while its neighbors still have the pull tha
   depth: SmallDepth,
 ) {
   tiling = any_tiling(ends, first_middle, depth)
-  Rows { top, bottom } = tiling.rows
+  Rows { top, bottom } = tiling.skin
   var taken = List.filled(side, 0)
   for phase in 0..4 {
     for tile in phase % 2..tile_count by 2 {
-      for step in 0..2 * depth {
+      used = tiling.rows_used(tile)
+      for pass in tiling.passes(tile) {
+        Pass { step, rows } = pass
+        expect used.top < rows.top and rows.bottom < used.bottom
+        expect (rows.bottom - rows.top) % 2 == 0
+
         time = (phase - 1) * depth + step
         if time < 0 { continue }
-
-        rows = tiling.rows_in_step(tile, step)
-        used = tiling.rows_used(tile)
-        for y in max(rows.top, top + 1)..min(rows.bottom, bottom - 1) {
-          expect taken[y] == time and used.top < y < used.bottom - 1
-          expect y == top + 1 or time <= taken[y - 1] <= time + 1
-          expect y == bottom - 2 or time <= taken[y + 1] <= time + 1
+        for y in max(rows.top, top)..min(rows.bottom, bottom) {
+          expect taken[y] == time
+          expect y == top or time <= taken[y - 1] <= time + 1
+          expect y == bottom - 1 or time <= taken[y + 1] <= time + 1
           taken[y] += 1
         }
       }
     }
   }
 
-  expect every y in top + 1..bottom - 1 { taken[y] >= 3 * depth }
+  expect every y in top..bottom { taken[y] >= 3 * depth }
 }
 
 test "each row has a slot of its own, on the shelves of the tiles that use it" (

@@ -1,0 +1,127 @@
+// Says where the vector code keeps each cell, and lists each tile's work as places in memory, so
+// that none of that is worked out while the drum sounds.
+import arrays
+import masks
+import ./grid { Mask, side }
+import ./tiling { Rows, Tile, Tiling }
+
+// A row is cut into blocks of this many cells.
+pub const lanes = 16
+const columns = side / lanes
+
+// Each row has three parts. Even steps read the first pull and write the second, and odd steps do
+// the reverse. A block of padding comes first, which keeps nearby rows from being a multiple of
+// 4 KB apart. A store to one would then hold up loads from the others.
+pub const velocity_part = 2 * side
+const row_size = lanes + 3 * side
+
+// How far the last lane of a block's velocity is from its start.
+const block_reach = velocity_part + lanes
+
+// So many rows are asked for as a tile starts, and then a block for every few pairs that are done.
+// Asking any faster only makes the core wait.
+const rows_fetched_first = 4
+const pairs_per_fetch = 5
+
+// For each block, a bit for each cell that's skin.
+pub type Blocks { skin_lanes: List<u16> }
+
+pub fn Blocks.of(mask: Mask) -> Blocks {
+  Blocks {
+    skin_lanes: List.filled_by(
+      side * columns,
+      block => masks.bitmask_x16(lane => mask.is_skin[block * lanes + lane]),
+    ),
+  }
+}
+
+fn Blocks.at(self, column: Int, y: Int) -> u16 {
+  if 0 <= y < side { @skin_lanes[y * columns + column] } else { 0 }
+}
+
+// The number of blocks that have skin in each row.
+pub fn Blocks.counts(self) -> List<Int> {
+  @skin_lanes.chunks(columns).map(row => row.count(skin_lanes => skin_lanes != 0))
+}
+
+pub fn shelf_size(tiling: Tiling) -> Int { tiling.slots_per_shelf() * row_size }
+
+// Where a cell is in the first part of its row.
+pub fn place_of(tiling: Tiling, x: Int, y: Int) -> Int { tiling.slot_of(y) * row_size + lanes + x }
+
+// Where a block is, from the start of its tile's shelves.
+type Place = u16 where it >= lanes
+
+// Two blocks, one above the other, with their neighbors and their lanes of skin.
+pub data Pair {
+  above: Place,
+  upper: Place,
+  lower: Place,
+  below: Place,
+  upper_skin: u16,
+  lower_skin: u16,
+}
+
+// A tiling's Pass, with the pairs that it advances and the arrivals to ask for first.
+pub data Leg { step: u8, top: i16, bottom: i16, first: u16, end: u16, arrivals_due: u16 }
+
+// A tile's work. `size` is that of its two shelves.
+pub data Chart { size: Size, legs: List<Leg>, pairs: List<Pair>, arrivals: List<u16> }
+  where every at in 0..pairs.size { pairs[at].fits(size) },
+    every at in 0..legs.size { legs[at].end <= pairs.size }
+
+fn Pair.fits(self, size: Size) -> Bool {
+  Int(@above) + block_reach <= size
+    and Int(@upper) + block_reach <= size
+    and Int(@lower) + block_reach <= size
+    and Int(@below) + block_reach <= size
+}
+
+pub fn Chart.of(tile: Tile, tiling: Tiling, blocks: Blocks) -> Chart {
+  Rows { top, bottom } = tiling.rows_used(tile)
+  origin = tile * shelf_size(tiling)
+  starts = List.filled_by(bottom - top, row => place_of(tiling, 0, top + row) - origin)
+
+  // The pairs that start on every other row come first, so that those of a pass are in one run.
+  var pairs = List<Pair>(), pairs_before = List.filled(bottom - top, 0)
+  for first in [1, 2] {
+    for row in first..starts.size by 2 {
+      pairs_before[row] = pairs.size
+      if row + 2 >= starts.size { break }
+
+      for column in 0..columns {
+        (upper_skin, lower_skin) = (blocks.at(column, top + row), blocks.at(column, top + row + 1))
+        if upper_skin == 0 and lower_skin == 0 { continue }
+
+        [above, upper, lower, below] =
+          arrays.map([-1, 0, 1, 2], n => u16(starts[row + n] + column * lanes))
+        pairs.push(Pair { above, upper, lower, below, upper_skin, lower_skin })
+      }
+    }
+  }
+
+  var arrivals = List<u16>(), fetched_first = 0
+  for index, y in tiling.arriving_rows(tile) {
+    for column in 0..columns {
+      if blocks.at(column, y) != 0 { arrivals.push(u16(starts[y - top] + column * lanes)) }
+    }
+
+    if index < rows_fetched_first { fetched_first = arrivals.size }
+  }
+
+  var legs = List<Leg>(), pairs_done = 0
+  for pass in tiling.passes(tile) {
+    (first, end) = (pairs_before[pass.rows.top - top], pairs_before[pass.rows.bottom - top])
+    pairs_done += end - first
+    legs.push(Leg {
+      step: u8(pass.step),
+      top: i16(pass.rows.top),
+      bottom: i16(pass.rows.bottom),
+      first: u16(first),
+      end: u16(end),
+      arrivals_due: u16(min(fetched_first + pairs_done / pairs_per_fetch, arrivals.size)),
+    })
+  }
+
+  Chart { size: 2 * shelf_size(tiling), legs, pairs, arrivals }
+}
