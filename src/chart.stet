@@ -1,8 +1,7 @@
 // Says where the vector code keeps each cell, and lists each tile's work as places in memory, so
 // that none of that is worked out while the drum sounds.
 import arrays
-import masks
-import ./grid { Mask, side }
+import ./grid { Coordinate, side }
 import ./tiling { Rows, Tile, Tiling }
 
 // A row is cut into blocks of this many cells.
@@ -26,22 +25,38 @@ const pairs_per_fetch = 5
 // For each block, a bit for each cell that's skin.
 pub type Blocks { skin_lanes: List<u16> }
 
-pub fn Blocks.of(mask: Mask) -> Blocks {
-  Blocks {
-    skin_lanes: List.filled_by(
-      side * columns,
-      block => masks.bitmask_x16(lane => mask.is_skin[block * lanes + lane]),
-    ),
-  }
+pub fn Blocks.empty() -> Blocks { Blocks { skin_lanes: List.filled(side * columns, u16(0)) } }
+
+pub fn Blocks.add(edit self, x: Coordinate, y: Coordinate) {
+  @skin_lanes[y * columns + x / lanes] |= u16(1) << (x % lanes)
 }
 
 fn Blocks.at(self, column: Int, y: Int) -> u16 {
   if 0 <= y < side { @skin_lanes[y * columns + column] } else { 0 }
 }
 
-// The number of blocks that have skin in each row.
-pub fn Blocks.counts(self) -> List<Int> {
-  @skin_lanes.chunks(columns).map(row => row.count(skin_lanes => skin_lanes != 0))
+// The first and last columns of cells that have any skin.
+pub fn Blocks.columns_of_skin(self) -> (Int, Int)? {
+  var merged = [u16(0); columns]
+  for block, skin_lanes in @skin_lanes { merged[block % columns] |= skin_lanes }
+
+  first = try merged.find_where(skin_lanes => skin_lanes != 0)
+  last = try merged.find_last_where(skin_lanes => skin_lanes != 0)
+  (first * lanes + merged[first].trailing_zeros(), last * lanes + merged[last].bit_width() - 1)
+}
+
+// The number of blocks that would have skin in each row, if it moved `shift` cells to the right.
+pub fn Blocks.counts_after(self, shift: Int) -> List<Int> {
+  within_block = shift.floor_mod(lanes)
+  @skin_lanes.chunks(columns).map(row => {
+    var count = 0, moved = u32(0)
+    for skin_lanes in row {
+      moved = (moved >> lanes) | (u32(skin_lanes) << within_block)
+      count += Int(u16.wrap(moved) != 0)
+    }
+
+    count + Int(moved >> lanes != 0)
+  })
 }
 
 pub fn shelf_size(tiling: Tiling) -> Int { tiling.slots_per_shelf() * row_size }

@@ -1,13 +1,14 @@
 // Advances a skin with vector instructions, to exactly the state that Skin.run would.
 //
 // - A row is worked on in blocks of 16 cells, without branches. A mask holds the rim still, and
-//   blocks that have no skin are left out.
+//   blocks that have no skin are left out. placement.stet moves the skin to need few of them.
 // - A few rows take many steps before the next few do, as tiling.stet lays out. The four tiles of a
 //   phase run on a thread each.
 // - Each tile just follows its chart, which chart.stet draws up once.
 import parallel
-import ./chart { Blocks, Chart, Pair, lanes, shelf_size, velocity_part }
+import ./chart { Chart, Pair, lanes, shelf_size, velocity_part }
 import ./grid { Cell, Mask, side }
+import ./placement { Placement }
 import ./skin { least_speed }
 import ./tiling { Tiling, tile_count, tiles_per_phase }
 import ./tuning { Step }
@@ -17,6 +18,7 @@ type Block = [F32; lanes]
 // A skin, laid out for vector instructions.
 pub type Sheet {
   pub readonly mask: Mask,
+  placement: Placement,
   tiling: Tiling,
   charts: List<Chart>,  // One for each tile.
   cells: List<F32>,
@@ -26,10 +28,12 @@ pub type Sheet {
 pub fn Sheet.at_rest(mask: Mask) -> Sheet {
   tested claim result.rim_is_still()
 
-  blocks = Blocks.of(mask)
-  tiling = Tiling.of(blocks.counts())
+  placement = Placement.best_for(mask)
+  blocks = placement.blocks_of(mask)
+  tiling = Tiling.of(blocks.counts_after(0))
   Sheet {
     mask,
+    placement,
     tiling,
     charts: List.filled_by(tile_count, tile => Chart.of(tile, tiling, blocks)),
     cells: List.filled((tile_count + 1) * shelf_size(tiling), F32(0)),
@@ -43,9 +47,10 @@ pub spec fn Sheet.rim_is_still(self) -> Bool {
   }
 }
 
-// Rows that are far from any skin aren't stored.
+// Some cells that are far from any skin aren't stored.
 fn Sheet.value_at(self, cell: Cell, part: Int) -> F32 {
-  is_stored = @tiling.skin.top - 2 <= grid.row_of(cell) < @tiling.skin.bottom + 2
+  (x, y) = @placement.position_of(cell)
+  is_stored = 0 <= x < side and @tiling.skin.top - 2 <= y < @tiling.skin.bottom + 2
   if is_stored { @cells[@place_of(cell) + part] } else { 0.0 }
 }
 
@@ -69,7 +74,11 @@ pub fn Sheet.run(edit self, step: Step, pickup: Cell, edit heard: [F32]) {
   job = Job {
     step,
     steps_taken: @steps_taken,
-    pickup: if @mask.is_skin[pickup] { (grid.row_of(pickup), @place_of(pickup)) } else { none },
+    pickup: if @mask.is_skin[pickup] {
+      (@placement.position_of(pickup).1, @place_of(pickup))
+    } else {
+      none
+    },
   }
 
   // Each thread has its own record of the pickup, which is zero where another had that row.
@@ -101,7 +110,8 @@ pub fn Sheet.run(edit self, step: Step, pickup: Cell, edit heard: [F32]) {
 fn pull_part(steps: Int) -> Int { (steps & 1) * side }
 
 fn Sheet.place_of(self, cell: Cell) -> Int {
-  chart.place_of(@tiling, grid.column_of(cell), grid.row_of(cell))
+  (x, y) = @placement.position_of(cell)
+  chart.place_of(@tiling, x, y)
 }
 
 // What all the tiles of a run have in common. The pickup has a row and a place, unless it's on the

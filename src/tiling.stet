@@ -20,6 +20,15 @@ pub const tile_count = 2 * tiles_per_phase
 const first_slice_width = 3
 const slice_width = 6
 
+// The time that it takes to start and join the threads, and to get a block from another core. These
+// were measured on a Xeon, in the time that a block takes to advance.
+const time_between_phases = 800
+const time_to_arrive = 5
+
+// The search's bounds. Eight tiles of depth 15 already span the grid.
+const max_depth = 20
+const max_offset = 5
+
 pub type Tile = Int where 0 <= it < tile_count
 
 // A phase starts this many steps after the one before it, and lasts twice as long.
@@ -34,13 +43,64 @@ pub data Pass { step: Size, rows: Rows }
 // Tile 0 starts on the row `first_middle` and those above it.
 pub data Tiling { skin: Rows, first_middle: Int, depth: Depth }
 
-// `work` has the amount of skin in each row.
-pub fn Tiling.of(work: [Int]) -> Tiling {
-  top = work.find_where(amount => amount > 0) else 0
-  bottom = (work.find_last_where(amount => amount > 0) else 0) + 1
-  spacing = max((bottom - top + 2) / tile_count, 2)
-  Tiling { skin: Rows { top, bottom }, first_middle: top - 1 + spacing / 2, depth: spacing - 1 }
+// Returns the tiling that should be quickest. `blocks` has the number with skin in each row.
+pub fn Tiling.of(blocks: [Int]) -> Tiling {
+  skin = Rows {
+    top: blocks.find_where(count => count > 0) else 0,
+    bottom: (blocks.find_last_where(count => count > 0) else 0) + 1,
+  }
+
+  var median = 0, above = 0
+  total = blocks.sum()
+  while 2 * above < total {
+    above += blocks[median]
+    median += 1
+  }
+
+  var best = Tiling { skin, first_middle: skin.top, depth: 1 }
+  var least = best.time_per_step(blocks)
+  for depth in 2..=max_depth {
+    centered = median - (tile_count - 1) * (depth + 1) / 2
+    for first_middle in centered - max_offset..=centered + max_offset {
+      tiling = Tiling { skin, first_middle, depth }
+      time = tiling.time_per_step(blocks)
+      if time < least { (best, least) = (tiling, time) }
+    }
+  }
+
+  best
 }
+
+// An estimate, in the time that one block takes. A phase lasts as long as its slowest tile.
+pub fn Tiling.time_per_step(self, blocks: [Int]) -> F64 {
+  var slowest = [0, 0]
+  for tile in 0..tile_count {
+    slowest[tile % 2] = max(slowest[tile % 2], @time_of(tile, blocks))
+  }
+
+  F64(slowest[0] + slowest[1] + 2 * time_between_phases) / F64(2 * @depth)
+}
+
+fn Tiling.time_of(self, tile: Tile, blocks: [Int]) -> Int {
+  Rows { top, bottom } = @rows_used(tile)
+  var time = 0
+  for y in max(top, @skin.top)..min(bottom, @skin.bottom) {
+    is_above = y < @middle(tile)
+    distance = if is_above { @middle(tile) - 1 - y } else { y - @middle(tile) }
+    time += blocks[y]
+      * if is_above != (tile % 2 == 0) {
+        2 * (@depth - distance)
+      } else if is_at_end(tile) {
+        2 * @depth
+      } else {
+        2 * (@depth - distance) + time_to_arrive
+      }
+  }
+
+  time
+}
+
+fn is_at_end(tile: Tile) -> Bool { tile == 0 or tile == tile_count - 1 }
 
 // All of a tile's work, in order. A pass may have a row without skin at each end.
 pub fn Tiling.passes(self, tile: Tile) -> List<Pass> {
@@ -97,7 +157,7 @@ pub fn Tiling.rows_used(self, tile: Tile) -> Rows {
 
 // The rows that another core had last, in the order that a tile needs them.
 pub fn Tiling.arriving_rows(self, tile: Tile) -> List<Int> {
-  if tile == 0 or tile == tile_count - 1 { return [] }
+  if is_at_end(tile) { return [] }
 
   List.filled_by(@spacing(), n => if tile % 2 == 0 {
     @middle(tile) - 1 - n

@@ -51,3 +51,17 @@ test "each row has a slot of its own, on the shelves of the tiles that use it" (
     }
   }
 }
+
+test "a full grid keeps all four threads about equally busy" {
+  blocks = List.filled_by(side, y => if 0 < y < side - 1 { 8 } else { 0 })
+  tiling = Tiling.of(blocks)
+  times = List.filled_by(tile_count, tile => tiling.time_of(tile, blocks))
+  expect tiling.depth >= 12
+  expect times.all(time => 10 * time <= 12 * times.sum() / tile_count)
+}
+
+test "tiles crowd together where the skin is widest" {
+  even = List.filled(side, 4)
+  bulging = List.filled_by(side, y => if 40 <= y < 88 { 8 } else { 1 })
+  expect Tiling.of(bulging).depth < Tiling.of(even).depth
+}

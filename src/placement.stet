@@ -1,0 +1,66 @@
+// Turns and slides a skin on the grid, to where the vector code has the least to do.
+//
+// That changes no sample. A step adds the neighbors above and below, adds those to the left and
+// right, and adds the two sums, which gives the same bits if rows and columns trade places.
+import ./chart { Blocks, lanes }
+import ./grid { Cell, Mask, side }
+import ./tiling { Tiling }
+
+// Rows and columns trade places first, and then the skin moves `shift` cells to the right.
+pub data Placement { is_transposed: Bool, shift: Int }
+
+pub fn Placement.best_for(mask: Mask) -> Placement {
+  (upright, upright_time) = best_shift(mask, false)
+  (transposed, transposed_time) = best_shift(mask, true)
+  if transposed_time < upright_time { transposed } else { upright }
+}
+
+// The column and row where a cell ends up. Only a cell of skin is sure to stay on the grid.
+pub fn Placement.position_of(self, cell: Cell) -> (Int, Int) {
+  (x, y) = (grid.column_of(cell), grid.row_of(cell))
+  if @is_transposed { (y + @shift, x) } else { (x + @shift, y) }
+}
+
+pub fn Placement.blocks_of(self, mask: Mask) -> Blocks {
+  var blocks = Blocks.empty()
+  for cell, is_skin in mask.is_skin {
+    if not is_skin { continue }
+    (x, y) = @position_of(cell)
+    blocks.add(x, y)
+  }
+
+  blocks
+}
+
+// Finds the shift that covers the skin with the fewest blocks, and the time that a step then takes.
+fn best_shift(mask: Mask, is_transposed: Bool) -> (Placement, F64) {
+  blocks = Placement { is_transposed, shift: 0 }.blocks_of(mask)
+  (first, last) = blocks.columns_of_skin() else (1, side - 2)
+
+  // The skin has to stay inside the border, and a shift by a whole block makes no difference.
+  shifts = List.filled_by(min(side - 2 - (last - first), lanes), n => 1 - first + n)
+  shift = shifts.min_by(shift => blocks.counts_after(shift).sum()) else panic("it fits as it is")
+  counts = blocks.counts_after(shift)
+  (Placement { is_transposed, shift }, Tiling.of(counts).time_per_step(counts))
+}
+
+test "a skin that would straddle two columns of blocks is moved into one" {
+  mask = Mask.of((x, y) => 40 <= x < 50 and 0 < y < side - 1)
+  placement = Placement.best_for(mask)
+  expect not placement.is_transposed and placement.blocks_of(mask).counts_after(0).sum() == 126
+}
+
+test "a wide skin is stood on end, which leaves less of it along the cuts between threads" {
+  expect Placement.best_for(Mask.of((_, y) => y < 60)).is_transposed
+  expect not Placement.best_for(Mask.of((x, _) => x < 60)).is_transposed
+}
+
+test "a skin stays inside the border" (corners: [grid.Coordinate; 4]) {
+  [left, top, right, bottom] = corners
+  mask = Mask.of((x, y) => (x == left and y == top) or (x == right and y == bottom))
+  placement = Placement.best_for(mask)
+  for cell, is_skin in mask.is_skin {
+    (x, y) = placement.position_of(cell)
+    expect not is_skin or (0 < x < side - 1 and 0 < y < side - 1)
+  }
+}
