@@ -22,7 +22,7 @@ pub type Sheet {
   tiling: Tiling,
   charts: List<Chart>,  // One for each tile.
   cells: List<F32>,
-  steps_taken: Size = 0,
+  steps_taken: Size = 0,  // Not counting any that were skipped.
 }
 
 pub fn Sheet.at_rest(mask: Mask) -> Sheet {
@@ -69,6 +69,26 @@ pub fn Sheet.push(edit self, cell: Cell, speed: F32, step: Step) {
 pub fn Sheet.run(edit self, step: Step, pickup: Cell, edit heard: [F32]) {
   claim @mask == old @mask
   tested claim if (old self).rim_is_still() { @rim_is_still() }
+
+  if heard.is_empty() or not @is_at_rest() { return @advance(step, pickup, edit heard) }
+
+  // If a step starts and ends with every cell at rest, no pull has changed, so the next step will
+  // be the same. A damped drum gets there once its cells are all slower than `least_speed`.
+  @advance(step, pickup, edit heard[..1])
+  if @is_at_rest() { heard[1..].fill(0.0) } else { @advance(step, pickup, edit heard[1..]) }
+}
+
+fn Sheet.is_at_rest(self) -> Bool {
+  for y in @tiling.skin.top..@tiling.skin.bottom {
+    velocities = @cells[chart.place_of(@tiling, 0, y) + velocity_part..][..side]
+    if velocities.any(velocity => velocity != 0.0) { return false }
+  }
+
+  true
+}
+
+fn Sheet.advance(edit self, step: Step, pickup: Cell, edit heard: [F32]) {
+  claim @mask == old @mask
 
   (depth, shelf, count) = (@tiling.depth, shelf_size(@tiling), heard.size)
   job = Job {

@@ -40,7 +40,7 @@ fn run(edit skin: Skin, step: Step, pickup: Cell, edit heard: [F32]) {
 
   var sheet = sheet_of(skin)
   sheet.run(step, pickup, edit heard)
-  skin.pull = sheet.part(pull_part(heard.size))
+  skin.pull = sheet.part(pull_part(sheet.steps_taken))
   skin.velocity = sheet.part(velocity_part)
 }
 
@@ -89,4 +89,24 @@ test "so does the whole grid, for odd and even numbers of steps, wherever the pi
 test "so does a skin that's on the point of stopping" {
   skin = restless_skin(2, whole_grid, usual_step, 4.0 * least_speed)
   expect_same_as_plain(skin, usual_step, grid.cell_at(60, 60), 20)
+}
+
+test "so does a skin that's at rest, whether or not it's bent enough to start moving" {
+  var skin = Skin.at_rest(Mask.of((x, y) => x < 20 and y < 20))
+  skin.pull[grid.cell_at(9, 9)] = each(0.0, least_speed / 8.0, least_speed, 1.0)
+  expect_same_as_plain(skin, usual_step, grid.cell_at(9, 9), each(0, 1, 2, 5))
+}
+
+test "a skin that has stopped takes no more steps until it's pushed" {
+  (cell, mask) = (grid.cell_at(9, 9), Mask.of((x, y) => x < 20 and y < 20))
+  var sheet = Sheet.at_rest(mask), heard = List.filled(10, F32.nan())
+  sheet.run(usual_step, cell, edit heard)
+  expect sheet.steps_taken == 1 and heard.all(velocity => velocity == 0.0)
+
+  var skin = Skin.at_rest(mask), plain_heard = copy heard
+  sheet.push(cell, 1.0, usual_step)
+  sheet.run(usual_step, cell, edit heard)
+  skin.push(cell, 1.0, usual_step)
+  skin.run(usual_step, cell, edit plain_heard)
+  expect bits_of(heard) == bits_of(plain_heard)
 }
