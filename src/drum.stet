@@ -4,6 +4,7 @@ import ./fast { Sheet }
 import ./grid { Cell, Mask }
 import ./layout { Layout }
 import ./skin { Skin }
+import ./tape { Tape }
 import ./tuning { Step, Tuning, sample_rate }
 
 // A mallet presses on a round patch, with a force that swells and dies away. A softer one is wider
@@ -19,26 +20,45 @@ pub type Engine = vector | plain
 
 pub data Drum { layout: Layout, tuning: Tuning, mallet: Mallet }
 
-// The steps for this many samples are taken together.
-const samples_per_batch = 4096
+// About this many steps are taken together.
+const steps_per_batch = 4096
 
 pub fn Drum.record(self, sample_count: Size, engine: Engine) -> List<F32> {
   claim result.size == sample_count
 
-  steps_per_sample = @tuning.steps_per_sample()
   var head = engine.head_at_rest(@layout.mask), samples = List<F32>()
   while samples.size < sample_count {
-    count = min(samples_per_batch, sample_count - samples.size)
-    var heard = List.filled(count * steps_per_sample, F32(0))
-    @play(edit head, samples.size * steps_per_sample, edit heard)
-
-    for sample in 0..count {
-      steps = heard[sample * steps_per_sample..][..steps_per_sample]
-      samples.push(steps.sum() / F32(steps_per_sample))
-    }
+    samples.append(@next_batch(edit head, samples.size, sample_count))
   }
 
   samples
+}
+
+// Records the same samples in much less memory.
+pub fn Drum.record_on_tape(self, sample_count: Size, engine: Engine) -> Tape {
+  Tape.of(add => {
+    var head = engine.head_at_rest(@layout.mask), done: Size = 0
+    while done < sample_count {
+      batch = @next_batch(edit head, done, sample_count)
+      add(batch)
+      done += batch.size
+    }
+  })
+}
+
+fn Drum.next_batch(self, edit head: Head, done: Size, sample_count: Size) -> List<F32> {
+  require done < sample_count
+  claim 0 < result.size <= sample_count - done
+  claim if (old head).plain_rim_is_still() { head.plain_rim_is_still() }
+
+  steps_per_sample = @tuning.steps_per_sample()
+  count = min(steps_per_batch / steps_per_sample, sample_count - done)
+  var heard = List.filled(count * steps_per_sample, F32(0))
+  @play(edit head, done * steps_per_sample, edit heard)
+
+  List.filled_by(count, sample => {
+    heard[sample * steps_per_sample..][..steps_per_sample].sum() / F32(steps_per_sample)
+  })
 }
 
 // Takes a step for each item of `heard`. While the mallet touches the skin, it pushes before each.
@@ -46,9 +66,9 @@ fn Drum.play(self, edit head: Head, steps_taken: Size, edit heard: [F32]) {
   claim if (old head).plain_rim_is_still() { head.plain_rim_is_still() }
 
   step = @tuning.step()
-  patch = @patch()
   contact_steps = @mallet.contact.micros() * sample_rate / 1_000_000 * @tuning.steps_per_sample()
   pushes = (contact_steps - steps_taken).clamp(0, heard.size)
+  patch = if pushes > 0 { @patch() } else { [] }
   for time in 0..pushes {
     force = bump(2.0 * (F64(steps_taken + time) + 0.5) / F64(contact_steps) - 1.0)
     for (cell, share) in patch { head.push(cell, F32(force * share), step) }

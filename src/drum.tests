@@ -1,4 +1,4 @@
-import ./grid { Mask }
+import ./wav
 
 // A small square of skin, which is quick to simulate.
 fn small_drum(tuning: Tuning, mallet: Mallet) -> Drum {
@@ -28,8 +28,15 @@ test "both engines record the same samples, at one step per sample and at two" {
 
 test "a shorter recording is the start of a longer one" {
   drum = small_drum(usual, :hard)
-  count = each(0, 10, samples_per_batch + 1)
-  expect drum.record(count, :vector) == drum.record(samples_per_batch + 20, :vector)[..count]
+  count = each(0, 10, steps_per_batch + 1)
+  expect drum.record(count, :vector) == drum.record(steps_per_batch + 20, :vector)[..count]
+}
+
+test "a tape has the same sound as a list of samples" {
+  drum = small_drum(Tuning { ..usual, tension: 5000.0, damping: 30.0 }, :hard)
+  var file = List<u8>()
+  drum.record_on_tape(steps_per_batch + 20, :vector).write(bytes => file.extend(bytes))
+  expect file == wav.encode(drum.record(steps_per_batch + 20, :vector))
 }
 
 test "a softer mallet sounds duller" {

@@ -68,9 +68,19 @@ fn play(source: Path?, options: Play) {
   if options.show { io.print_error(sketch.of(drum.layout)) }
 
   sample_count = (options.seconds * F64(sample_rate)).round().to_int() else panic("it's in range")
-  samples = drum.record(sample_count, if options.plain { :plain } else { :vector })
-  io.save_or_print(out, add => add(wav.encode(samples))) catch e {
+  save_sound(drum, sample_count, options.plain, out) catch e {
     fail Failure { exit: :output_lost, message: "couldn't write the sound: {e}" }
+  }
+}
+
+// The sound is finished before the file is begun, so that Ctrl-C leaves nothing behind.
+fn save_sound(drum: Drum, sample_count: Size, is_plain: Bool, out: Path?) {
+  if is_plain {
+    samples = drum.record(sample_count, :plain)
+    io.save_or_print(out, add => add(wav.encode(samples)))
+  } else {
+    tape = drum.record_on_tape(sample_count, :vector)
+    io.save_or_print(out, add => tape.write(add))
   }
 }
 

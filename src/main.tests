@@ -92,9 +92,11 @@ test "a sound that can't be saved is reported" with scenarios {
 }
 
 test "whatever fails, the sound file is the old one or the new one" with scenarios {
+  // The second is quick because its mallet covers one cell.
+  options = each("--plain", "--size 2 --mallet hard")
   with_tool(() => {
     write_file("out.wav", "old")
-    check_all_or_nothing("play strip -o out.wav --seconds 0.001 --plain")
+    check_all_or_nothing("play strip -o out.wav --seconds 0.001 {options}")
   })
 }
 

@@ -2,7 +2,7 @@
 import ./tuning { sample_rate }
 
 const header_size = 44
-const bytes_per_sample = 2
+pub const bytes_per_sample = 2
 
 // The loudest sample is scaled to this, which is 1 dB below the format's limit.
 const peak_level = 29_204
@@ -14,13 +14,16 @@ pub fn encode(samples: [F32]) -> List<u8> {
   require samples.size <= max_samples
   claim result.size == header_size + bytes_per_sample * samples.size
 
-  var file = header(u32(samples.size * bytes_per_sample))
+  var file = header_for(samples.size)
   peak = peak_of(samples)
   for sample in samples { file.put_le16(u16.wrap(level_of(sample, peak))) }
   file
 }
 
-fn header(data_size: u32) -> List<u8> {
+pub fn header_for(sample_count: Size) -> List<u8> {
+  require sample_count <= max_samples
+
+  data_size = u32(sample_count * bytes_per_sample)
   var bytes = List<u8>()
   bytes.extend("RIFF")
   bytes.put_le32(header_size - 8 + data_size)
@@ -37,13 +40,13 @@ fn header(data_size: u32) -> List<u8> {
   bytes
 }
 
-fn peak_of(samples: [F32]) -> F32 {
+pub fn peak_of(samples: [F32]) -> F32 {
   var peak = F32(0)
   for sample in samples { peak = max(peak, sample.abs()) }
   peak
 }
 
-fn level_of(sample: F32, peak: F32) -> Int {
+pub fn level_of(sample: F32, peak: F32) -> Int {
   if peak == 0.0 { return 0 }
 
   level = (F64(sample) / F64(peak) * F64(peak_level)).round()
