@@ -8,7 +8,7 @@
 import parallel
 import ./chart { Chart, Pair, lanes, shelf_size, velocity_part }
 import ./grid { Cell, Mask, side }
-import ./placement { Placement }
+import ./placement { Placement, Plan }
 import ./skin { least_speed }
 import ./tiling { Tiling, tile_count, tiles_per_phase }
 import ./tuning { Step }
@@ -28,9 +28,8 @@ pub type Sheet {
 pub fn Sheet.at_rest(mask: Mask) -> Sheet {
   tested claim result.rim_is_still()
 
-  placement = Placement.best_for(mask)
+  Plan { placement, tiling, .. } = Plan.best_for(mask)
   blocks = placement.blocks_of(mask)
-  tiling = Tiling.of(blocks.counts_after(0))
   Sheet {
     mask,
     placement,

@@ -58,37 +58,41 @@ fn percent_of(percent: Percent, whole: Int) -> Int {
   (percent * F64(whole) / 100.0).round().to_int() else panic("a percentage is finite")
 }
 
-// Returns the cells that a wave could reach from `start` without crossing a line, and marks them.
-fn flood(outline: Outline, start: Cell, edit is_reached: [Bool]) -> List<Cell> {
+// A cell, in a quarter of the memory.
+type StoredCell = u16 where it < cell_count
+
+// Marks the cells that a wave could reach from `start` without crossing a line, and lists them.
+fn flood(outline: Outline, start: Cell, edit is_reached: [Bool]) -> List<StoredCell> {
   require is_reached.size == cell_count
 
-  var area: List<Cell> = [start], next = 0
+  var area: List<StoredCell> = [u16(start)], next = 0
   is_reached[start] = true
   while area.get(next) is some(cell) {
     next += 1
     for neighbor in neighbors_of(cell) {
       if outline.is_line[neighbor] or is_reached[neighbor] { continue }
       is_reached[neighbor] = true
-      area.push(neighbor)
+      area.push(u16(neighbor))
     }
   }
 
   area
 }
 
-fn neighbors_of(cell: Cell) -> List<Cell> {
-  var neighbors = List<Cell>()
-  if grid.column_of(cell) > 0 { neighbors.push(cell - 1) }
-  if grid.column_of(cell) < side - 1 { neighbors.push(cell + 1) }
-  if grid.row_of(cell) > 0 { neighbors.push(cell - side) }
-  if grid.row_of(cell) < side - 1 { neighbors.push(cell + side) }
-  neighbors
+// A cell on the border stands in for each neighbor that it lacks.
+fn neighbors_of(cell: Cell) -> [Cell; 4] {
+  [
+    if grid.column_of(cell) > 0 { cell - 1 } else { cell },
+    if grid.column_of(cell) < side - 1 { cell + 1 } else { cell },
+    if grid.row_of(cell) > 0 { cell - side } else { cell },
+    if grid.row_of(cell) < side - 1 { cell + side } else { cell },
+  ]
 }
 
-fn is_enclosed(area: [Cell]) -> Bool { not area.any(cell => grid.is_on_border(cell)) }
+fn is_enclosed(area: [StoredCell]) -> Bool { not area.any(cell => grid.is_on_border(cell)) }
 
-fn largest_area(outline: Outline) -> List<Cell> {
-  var largest = List<Cell>(), is_seen = copy outline.is_line
+fn largest_area(outline: Outline) -> List<StoredCell> {
+  var largest = List<StoredCell>(), is_seen = copy outline.is_line
   for cell in 0..cell_count {
     if is_seen[cell] { continue }
     area = flood(outline, cell, edit is_seen)
@@ -104,20 +108,24 @@ fn default_strike(outline: Outline) -> Cell {
   area = largest_area(outline)
   depths = depths_in(area)
   middle = area.max_by(cell => depths[cell]) else fail Misplaced.nothing_enclosed
-  depth = depths[middle]
+  depth = Int(depths[middle])
   grid.cell_at(grid.column_of(middle) - depth * 2 / 5, grid.row_of(middle) + depth / 6)
 }
 
 // For each cell, the number of moves along rows and columns that it takes to leave an enclosed
 // area.
-fn depths_in(area: [Cell]) -> List<Int> {
-  var depths = List.filled(cell_count, 0)
-  cells = area.sorted()
-  for cell in cells {
-    depths[cell] = min(depths[cell - 1], depths[cell - side]) + 1
+fn depths_in(area: [StoredCell]) -> List<u8> {
+  var depths = List.filled(cell_count, u8(0))
+  for cell in area { depths[cell] = 1 }
+
+  for cell in 0..cell_count {
+    if depths[cell] > 0 {
+      depths[cell] = min(depths[cell - 1], depths[cell - side]) + 1
+    }
   }
 
-  for cell in reverse cells {
+  for cell in reverse 0..cell_count {
+    if depths[cell] == 0 { continue }
     depths[cell] = min(depths[cell], min(depths[cell + 1], depths[cell + side]) + 1)
   }
 

@@ -9,10 +9,12 @@ import ./tiling { Tiling }
 // Rows and columns trade places first, and then the skin moves `shift` cells to the right.
 pub data Placement { is_transposed: Bool, shift: Int }
 
-pub fn Placement.best_for(mask: Mask) -> Placement {
-  (upright, upright_time) = best_shift(mask, false)
-  (transposed, transposed_time) = best_shift(mask, true)
-  if transposed_time < upright_time { transposed } else { upright }
+// A way to lay a skin out, with an estimate of the time that a step would take.
+pub data Plan { placement: Placement, tiling: Tiling, time: F64 }
+
+pub fn Plan.best_for(mask: Mask) -> Plan {
+  (upright, transposed) = (plan_for(mask, false), plan_for(mask, true))
+  if transposed.time < upright.time { transposed } else { upright }
 }
 
 // The column and row where a cell ends up. Only a cell of skin is sure to stay on the grid.
@@ -32,8 +34,8 @@ pub fn Placement.blocks_of(self, mask: Mask) -> Blocks {
   blocks
 }
 
-// Finds the shift that covers the skin with the fewest blocks, and the time that a step then takes.
-fn best_shift(mask: Mask, is_transposed: Bool) -> (Placement, F64) {
+// Takes the shift that covers the skin with the fewest blocks.
+fn plan_for(mask: Mask, is_transposed: Bool) -> Plan {
   blocks = Placement { is_transposed, shift: 0 }.blocks_of(mask)
   (first, last) = blocks.columns_of_skin() else (1, side - 2)
 
@@ -41,24 +43,25 @@ fn best_shift(mask: Mask, is_transposed: Bool) -> (Placement, F64) {
   shifts = List.filled_by(min(side - 2 - (last - first), lanes), n => 1 - first + n)
   shift = shifts.min_by(shift => blocks.counts_after(shift).sum()) else panic("it fits as it is")
   counts = blocks.counts_after(shift)
-  (Placement { is_transposed, shift }, Tiling.of(counts).time_per_step(counts))
+  tiling = Tiling.of(counts)
+  Plan { placement: Placement { is_transposed, shift }, tiling, time: tiling.time_per_step(counts) }
 }
 
 test "a skin that would straddle two columns of blocks is moved into one" {
   mask = Mask.of((x, y) => 40 <= x < 50 and 0 < y < side - 1)
-  placement = Placement.best_for(mask)
+  placement = Plan.best_for(mask).placement
   expect not placement.is_transposed and placement.blocks_of(mask).counts_after(0).sum() == 126
 }
 
 test "a wide skin is stood on end, which leaves less of it along the cuts between threads" {
-  expect Placement.best_for(Mask.of((_, y) => y < 60)).is_transposed
-  expect not Placement.best_for(Mask.of((x, _) => x < 60)).is_transposed
+  expect Plan.best_for(Mask.of((_, y) => y < 60)).placement.is_transposed
+  expect not Plan.best_for(Mask.of((x, _) => x < 60)).placement.is_transposed
 }
 
 test "a skin stays inside the border" (corners: [grid.Coordinate; 4]) {
   [left, top, right, bottom] = corners
   mask = Mask.of((x, y) => (x == left and y == top) or (x == right and y == bottom))
-  placement = Placement.best_for(mask)
+  placement = Plan.best_for(mask).placement
   for cell, is_skin in mask.is_skin {
     (x, y) = placement.position_of(cell)
     expect not is_skin or (0 < x < side - 1 and 0 < y < side - 1)
