@@ -17,7 +17,7 @@ test "any sound gives the plain encoder's file" (batches: List<List<Sample>>, qu
   _ = expect_same_as_plain(batches.map(batch => batch.map(sample => F32(sample))), quiet_enough % 8)
 }
 
-test "so does one whose changes have any width" (noise: List<i16>, halvings: u8) {
+test "so does one whose bends have any width" (noise: List<i16>, halvings: u8) {
   scale = F32(0.5).powi(15 + halvings % 17)
   expect expect_same_as_plain([[1.0], [0.0], noise.map(n => F32(n) * scale)], 1) == 1
 }
