@@ -26,7 +26,7 @@ pub type Sheet {
 }
 
 pub fn Sheet.at_rest(mask: Mask) -> Sheet {
-  tested claim result.rim_is_still()
+  claim result.rim_is_still()
 
   Plan { placement, tiling, .. } = Plan.best_for(mask)
   blocks = placement.blocks_of(mask)

@@ -82,7 +82,7 @@ test "any skin matches the plain version bit for bit, and its rim stays still" (
 
 test "so does the whole grid, for odd and even numbers of steps, wherever the pickup is" {
   pickup = each(0, grid.cell_at(1, 1), grid.cell_at(126, 126), grid.cell_count - 1)
-  steps = each(1, 12, 25)
+  steps = each(1, 12, 25, 64)
   expect_same_as_plain(restless_skin(1, whole_grid, usual_step, 1.0), usual_step, pickup, steps)
 }
 

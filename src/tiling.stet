@@ -1,9 +1,12 @@
 // Cuts a run of steps into tiles: diamonds of rows and steps, which fit in the first-level cache.
 //
-//     steps ↑   0 \ 1 /\ 3 /\ 5 /\ 7     Tiles 0, 2, 4 and 6 make up an even phase, and the others
-//               0 / 1 \/ 3 \/ 5 \/ 7     an odd one. A tile starts on two rows, takes in one more on
-//               0 \ 2 /\ 4 /\ 6 /\ 7     each side at each step, and then narrows again. Tiles 0 and
-//                     rows →             7 also have all the rows beyond them.
+//            0  /\ 2  /\ 4  /\ 6  /       Tiles 0, 2, 4 and 6 make up an even phase, and the
+//       ↑      /  \  /  \  /  \  /        others an odd one. A tile starts on two rows, takes in
+//     steps   / 1  \/ 3  \/ 5  \/  7      one more on each side at each step, and then narrows
+//             \    /\    /\    /\         again. Tiles 0 and 7 also have all the rows beyond
+//              \  /  \  /  \  /  \        them.
+//            0  \/ 2  \/ 4  \/ 6  \
+//                  rows →
 //
 // A wave moves one row in a step, so a tile needs nothing from the others in its phase. They don't
 // even read the same rows.
