@@ -25,5 +25,8 @@
 - The sound is mono, 16-bit and 44,100 samples a second. Its loudest sample is always 1 dB below
   full scale, so two files don't show which drum is louder.
 - A recording lasts from 0.001 to 48,000 seconds, which is about all that a WAV file holds. It's kept
-  in memory until it's written, at about 16 MB a minute.
+  in memory until it's written: about 1 MB a minute once the drum has faded, 11 MB a minute until
+  then, and 16 MB a minute with `--plain`.
+- If a sound fades to half of its peak and later outdoes that peak, it's computed twice, and so takes
+  twice as long.
 - An existing sound file is replaced without asking.

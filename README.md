@@ -50,15 +50,21 @@ of 128 × 128 cells, 44,100 times a second, or up to 12 times as often if a smal
 that to stay stable. The mallet is a smooth push on a round patch, and the sound is the skin's
 velocity at the pickup.
 
-src/skin.stet has the plain version of a step, and src/fast.stet the vector one. On one core of a
-Xeon with AVX-512, two seconds of sound take 0.2 to 0.3 s, or about 2.5 s with `--plain`. The
-smallest, tightest drum takes 3.5 s.
+src/skin.stet has the plain version of a step, and src/fast.stet the vector one, which uses up to
+four cores. To help it, src/placement.stet turns and slides the skin, src/tiling.stet shares the rows
+among threads, and src/chart.stet lists each thread's work. It stops once the skin has come to rest.
+src/tape.stet packs the sound until it's written.
+
+On four cores of a Xeon with AVX-512, two seconds of sound take about 0.1 s, or 2.2 s with `--plain`,
+and the smallest, tightest drum takes 1.3 s. Fifteen seconds take 3.5 MB of memory. One core is half
+as fast as four, so to make many sounds at once, set `STET_CORES=1` and run one on each core.
 
 ## What's proved, and what's tested
 
 Proved:
-- **The rim and everything outside it never move,** under the mallet or in any step, in both the
-  plain and the vector code. That holds for any mask. Getting the mask from a drawing is only tested.
+- **In the plain code, the rim and everything outside it never move,** under the mallet or in any
+  step. That holds for any mask. Getting the mask from a drawing is only tested. For the vector code,
+  which runs unless you pass `--plain`, it's only proved that they start out still.
 - **Every accepted size, tension and damping gives a step that meets von Neumann's condition for
   stability,** for every ripple that fits on the grid. With any damping, the factor by which a step
   scales a ripple's energy is below 1. These are facts about the step's 32-bit coefficients. That
@@ -66,7 +72,9 @@ Proved:
   its rounding.
 
 Only tested:
-- The vector code matches the plain code bit for bit, on generated skins and in the built program.
+- The vector code holds the rim still, and matches the plain code bit for bit, on generated skins.
+  The built program writes the same file as with `--plain`, on one to four cores.
+- A packed sound gives the same file as the plain encoder, wherever its loudest sample comes.
 - A running drum doesn't grow louder. A damped one fades, down to exact silence, and an undamped one
   keeps ringing.
 - A square's first pitches are within 0.2% of theory, and the drawn circle's within 2%.
