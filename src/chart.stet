@@ -1,6 +1,5 @@
 // Says where the vector code keeps each cell, and lists each tile's work as places in memory, so
 // that none of that is worked out while the drum sounds.
-import arrays
 import ./grid { Coordinate, side }
 import ./tiling { Rows, Tile, Tiling }
 
@@ -108,9 +107,15 @@ pub fn Chart.of(tile: Tile, tiling: Tiling, blocks: Blocks) -> Chart {
         (upper_skin, lower_skin) = (blocks.at(column, top + row), blocks.at(column, top + row + 1))
         if upper_skin == 0 and lower_skin == 0 { continue }
 
-        [above, upper, lower, below] =
-          arrays.map([-1, 0, 1, 2], n => u16(starts[row + n] + column * lanes))
-        pairs.push(Pair { above, upper, lower, below, upper_skin, lower_skin })
+        x = column * lanes
+        pairs.push(Pair {
+          above: u16(starts[row - 1] + x),
+          upper: u16(starts[row] + x),
+          lower: u16(starts[row + 1] + x),
+          below: u16(starts[row + 2] + x),
+          upper_skin,
+          lower_skin,
+        })
       }
     }
   }

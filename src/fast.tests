@@ -110,3 +110,21 @@ test "a skin that has stopped takes no more steps until it's pushed" {
   skin.run(usual_step, cell, edit plain_heard)
   expect bits_of(heard) == bits_of(plain_heard)
 }
+
+test "a push between steps does what the plain one does, on the skin or the rim, turned or not" {
+  is_wide = each(false, true)
+  mask = Mask.of((x, y) => (if is_wide { y } else { x }) < 60)
+  cell = each(grid.cell_at(1, 1), grid.cell_at(59, 59), grid.cell_at(60, 60))
+  var sheet = Sheet.at_rest(mask), skin = Skin.at_rest(mask), heard = [F32(0)]
+  expect sheet.placement.is_transposed == is_wide
+
+  for _ in 0..2 {
+    sheet.push(cell, 1.0, usual_step)
+    sheet.run(usual_step, cell, edit heard)
+    skin.push(cell, 1.0, usual_step)
+    skin.run(usual_step, cell, edit heard)
+  }
+
+  expect bits_of(sheet.part(pull_part(sheet.steps_taken))) == bits_of(skin.pull)
+  expect bits_of(sheet.part(velocity_part)) == bits_of(skin.velocity)
+}
