@@ -35,8 +35,54 @@ pub Misplaced is Shown {
 
 pub data Layout { mask: Mask, strike: Cell, pickup: Cell }
 
+// Whether an area has no cell of the outline, and only the outline is next to it.
+spec fn is_walled_in(outline: Outline, area: [Bool]) -> Bool {
+  area.size == cell_count and every cell in 0..cell_count {
+    if area[cell] {
+      not outline.is_line[cell]
+        and not grid.is_on_border(cell)
+        and (area[cell - 1] or outline.is_line[cell - 1])
+        and (area[cell + 1] or outline.is_line[cell + 1])
+        and (area[cell - side] or outline.is_line[cell - side])
+        and (area[cell + side] or outline.is_line[cell + side])
+    }
+  }
+}
+
+// So a walk along rows and columns can't get from it to the grid's border without meeting a line.
+pub proof fn no_way_out(outline: Outline, area: [Bool], walk: [Cell]) {
+  require is_walled_in(outline, area), walk.size > 0, area[walk[0]]
+  require every at in 1..walk.size { (walk[at] - walk[at - 1]).abs() is 1 | grid.side }
+  require every cell in walk { not outline.is_line[cell] }
+  claim every cell in walk { area[cell] and not grid.is_on_border(cell) }
+
+  prove every at in 0..walk.size { area[walk[at]] }
+}
+
 // The skin is the enclosed area that's struck. With no strike point, it's the largest one.
 pub fn lay_out(outline: Outline, strike: Point?, pickup: Point?) -> Layout {
+  claim if succeeds { is_walled_in(outline, result.mask.is_skin) }
+  claim if succeeds {
+    result.mask.is_skin[result.strike] and result.mask.is_skin[result.pickup]
+  }
+
+  claim if succeeds and strike is some(point) { result.strike == point.cell_in(outline) }
+  claim if succeeds and pickup is some(point) { result.pickup == point.cell_in(outline) }
+
+  // The skin is all of one piece, since any walled area that has the strike has the rest too.
+  claim every area: List<Bool> {
+    if succeeds and is_walled_in(outline, area) and area[result.strike] {
+      every cell in 0..cell_count { area[cell] or not result.mask.is_skin[cell] }
+    }
+  }
+
+  // A strike inside the outline is never refused.
+  claim every area: List<Bool> {
+    if strike is some(point) and is_walled_in(outline, area) and area[point.cell_in(outline)] {
+      succeeds or (pickup is not none and fails Misplaced.pickup_off_skin)
+    }
+  }
+
   strike_cell = if strike is some(point) { point.cell_in(outline) } else { default_strike(outline) }
   if outline.is_line[strike_cell] { fail Misplaced.strike_on_rim }
 
@@ -64,12 +110,32 @@ type StoredCell = u16 where it < cell_count
 // Marks the cells that a wave could reach from `start` without crossing a line, and lists them.
 fn flood(outline: Outline, start: Cell, edit is_reached: [Bool]) -> List<StoredCell> {
   require is_reached.size == cell_count
+  claim is_reached[start]
+  claim every cell in result { is_reached[cell] }
+  claim every cell in 0..cell_count {
+    if is_reached[cell] and not (old is_reached)[cell] { result.has(u16(cell)) }
+  }
+
+  claim every cell in result { cell == start or not outline.is_line[cell] }
+  claim every cell in result { are_seen(neighbors_of(cell), outline, is_reached) }
+  claim every walled: List<Bool> {
+    if is_walled_in(outline, walled) and walled[start] {
+      every cell in result { walled[cell] }
+    }
+  }
 
   var area: List<StoredCell> = [u16(start)], next = 0
   is_reached[start] = true
   while area.get(next) is some(cell) {
+    invariant 0 <= next <= area.size
+    invariant every done in area[..next] { are_seen(neighbors_of(done), outline, is_reached) }
+
     next += 1
-    for neighbor in neighbors_of(cell) {
+    for index, neighbor in neighbors_of(cell) {
+      invariant next <= area.size and area[next - 1] == cell
+      invariant every done in area[..next - 1] { are_seen(neighbors_of(done), outline, is_reached) }
+      invariant are_seen(neighbors_of(cell)[..index], outline, is_reached)
+
       if outline.is_line[neighbor] or is_reached[neighbor] { continue }
       is_reached[neighbor] = true
       area.push(u16(neighbor))
@@ -77,6 +143,11 @@ fn flood(outline: Outline, start: Cell, edit is_reached: [Bool]) -> List<StoredC
   }
 
   area
+}
+
+spec fn are_seen(cells: [Cell], outline: Outline, is_reached: [Bool]) -> Bool {
+  is_reached.size == cell_count
+    and every cell in cells { is_reached[cell] or outline.is_line[cell] }
 }
 
 // A cell on the border stands in for each neighbor that it lacks.

@@ -103,3 +103,44 @@ test "a scribble has a skin just if it encloses a blank, and lines are all aroun
     })
   }
 }
+
+// The blanks that can be reached from one, along rows and columns of characters.
+fn room_around(marks: [[Bool; 7]; 4], start: (Int, Int)) -> List<(Int, Int)> {
+  var room: List<(Int, Int)> = [start], next = 0
+  while room.get(next) is some((x, y)) {
+    next += 1
+    for (column, row) in [(x - 1, y), (x + 1, y), (x, y - 1), (x, y + 1)] {
+      if marks.get(row)?.get(column) == false { _ = room.push_unique((column, row)) }
+    }
+  }
+
+  room
+}
+
+// A frame makes the drawing square, and so puts each character at a known place on the grid.
+test "the skin covers the blanks of the room that's struck, and stops at the marks around it" (
+  marks: [[Bool; 7]; 4],
+  struck: u8,
+) {
+  (column, row) = (Int(struck) % 7, Int(struck) / 7 % 4)
+  if marks[row][column] { return }
+
+  rows = marks.map(line => "#{line.map(is_mark => if is_mark { "#" } else { " " }).join("")}###\n")
+  wall = "###########\n"
+  strike = point(10.0 * F64(column + 1), 20.0 * F64(row + 1))
+  skin = layout_of(wall + rows.join("") + wall, strike).mask.is_skin
+  room = room_around(marks, (column, row))
+  for y in -1..=4 {
+    for x in -1..=7 {
+      middle = grid.cell_at((127 * (x + 1) + 5) / 10, (254 * (y + 1) + 5) / 10)
+      expect skin[middle] == room.has((x, y))
+    }
+  }
+
+  // No skin is as far as the middle of the next character from a blank of the room.
+  for cell, is_skin in skin {
+    if not is_skin { continue }
+    (across, down) = (F64(grid.column_of(cell)) / 12.7 - 1.0, F64(grid.row_of(cell)) / 25.4 - 1.0)
+    expect room.any(((x, y)) => (across - F64(x)).abs() < 1.0 and (down - F64(y)).abs() < 1.0)
+  }
+}
