@@ -1,4 +1,5 @@
 import math { pi }
+import random
 import ./tuning { Tuning }
 
 // A square of skin whose rim is at 0 and at `width`.
@@ -43,5 +44,62 @@ test "a square's lowest mode follows the wave equation's exact solution" {
     phase = radians_per_second * time
     exact = (-decay * time).exp() * (phase.cos() - decay / radians_per_second * phase.sin())
     expect F64(heard).is_near(exact, 0.005)
+  }
+}
+
+// The energy of the difference scheme, for a skin of any shape: that of its motion, less half of
+// what the losses take in a step, plus that of its stretch now and a step ago. It's worked out from
+// the wave equation in tuning.stet, and in exact arithmetic no step can raise it.
+fn energy(skin: Skin, step: Step) -> F64 {
+  (loss, friction) = (1.0 - F64(step.retention), F64(step.friction))
+  stiffness = F64(step.coupling) - friction
+  speeds = skin.velocity.map(velocity => F64(velocity))
+  heights =
+    List.filled_by(cell_count, at => (F64(skin.pull[at]) - friction * speeds[at]) / stiffness)
+
+  var total = 0.0
+  for cell, is_skin in skin.mask.is_skin {
+    if not is_skin { continue }
+    total += speeds[cell]
+      * ((1.0 - loss / 2.0) * speeds[cell] - friction / 2.0 * bulge(speeds, cell))
+    total += stiffness * (heights[cell] - speeds[cell]) * bulge(heights, cell)
+  }
+
+  total
+}
+
+fn bulge(values: [F64], cell: Cell) -> F64 {
+  4.0 * values[cell]
+    - values[cell - 1]
+    - values[cell + 1]
+    - values[cell - side]
+    - values[cell + side]
+}
+
+// A checkerboard is the first ripple to blow up, and a mallet hardly stirs it.
+test "no step adds energy to a full-size skin, whatever its tuning, holes and motion" (
+  tuning: Tuning,
+  seed: u32,
+  has_holes: Bool,
+  is_checkered: Bool,
+) {
+  step = tuning.step()
+  var rng = random.new(seed)
+  var skin = Skin.at_rest(Mask.of((_, _) => not has_holes or rng.below(8) > 0))
+  for cell in 0..cell_count {
+    sign = F64((grid.column_of(cell) + grid.row_of(cell)) % 2 * 2 - 1)
+    skin.push(cell, F32(if is_checkered { sign } else { rng.float() - 0.5 }), step)
+  }
+
+  var had = energy(skin, step)
+  for _ in 0..4 {
+    skin.advance(step)
+    has = energy(skin, step)
+    expect has <= had * 1.00001
+    expect if tuning.damping == 0.0 { has >= had * 0.99999 } else { true }
+
+    // So the velocities have a limit too.
+    expect skin.velocity.sum(velocity => F64(velocity) * F64(velocity)) <= 60.0 * has
+    had = has
   }
 }

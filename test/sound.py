@@ -12,8 +12,12 @@ RATE = 44100
 
 
 def play(shape, *options, cores=None):
-    env = os.environ | {"STET_CORES": str(cores)} if cores else None
     drawing = subprocess.run([PROGRAM, "shape", shape], check=True, stdout=subprocess.PIPE).stdout
+    return play_drawing(drawing, *options, cores=cores)
+
+
+def play_drawing(drawing, *options, cores=None):
+    env = os.environ | {"STET_CORES": str(cores)} if cores else None
     command = [PROGRAM, "play", "-", "-o", "out.wav", *options]
     subprocess.run(command, input=drawing, env=env, check=True)
     with wave.open("out.wav") as sound:
@@ -24,6 +28,10 @@ def play(shape, *options, cores=None):
 
 def peak(samples):
     return max(map(abs, samples))
+
+
+def loudness(samples):
+    return math.sqrt(sum(s * s for s in samples) / len(samples))
 
 
 def loudest_pitch_near(samples, pitch):
@@ -89,3 +97,38 @@ assert peak(play("square", "--damping", "100", "--seconds", "0.25")[8820:]) == 0
 # The vector code stops stepping this drum when it comes to rest, and the plain code doesn't.
 muffled = ["--damping", "100", "--mallet", "soft", "--seconds", "0.7"]
 assert play("star", *muffled) == play("star", *muffled, "--plain")
+
+# Two rooms pass a tone back and forth through a narrow neck. In the far one it swells, fades for
+# long enough that the tape packs it, and then comes back louder. The long wall sets the scale.
+rooms = b"""\
+######################
+#       ######       #
+#                    #
+#       ######       #
+""" + b"#" * 128
+beating = ["--strike", "2.4,50", "--pickup", "14.2,50", "--size", "2", "--tension", "400"]
+beating += ["--damping", "0", "--mallet", "soft", "--seconds", "1.6"]
+beats = play_drawing(rooms, *beating)
+assert 2 * peak(beats[36864:45056]) < peak(beats[:36864]) < peak(beats) == 29204
+assert beats == play_drawing(rooms, *beating, "--plain")
+
+# The least damping is the likeliest to be rounded away, most of all at 12 steps for each sample.
+# Every tone should fall by at least 1/e in ten seconds, and the lowest not much faster.
+for size, tension, seconds in [("0.5", "2000", 10), ("0.1", "20000", 3)]:
+    options = ["--size", size, "--tension", tension, "--seconds", str(seconds)]
+    slow = play("square", *options, "--damping", "0.1", "--mallet", "soft", cores=1)
+    rate = math.log(loudness(slow[-2 * RATE : -RATE]) / loudness(slow[-RATE:]))
+    assert 0.09 < rate < 0.2, (options, rate)
+
+# For each number of steps to a sample, the tightest full-size skin that takes no more is the
+# nearest to blowing up. Undamped, it stays as loud as it was, and damped, it gets quieter.
+for steps in range(1, 12):
+    for damping in [0, 30]:
+        friction = 2 * damping / RATE / (6 * math.pi / 127) ** 2
+        stiffness = 0.4899 * steps**2 - 2 * friction * steps
+        size = 0.5 if steps < 3 else 0.1
+        tension = stiffness * 0.26 * (RATE * size / 127) ** 2
+        options = ["--size", str(size), "--tension", str(tension), "--damping", str(damping)]
+        tight = play("square", *options, "--mallet", "hard", "--seconds", "0.2", cores=1)
+        growth = loudness(tight[4851:]) / loudness(tight[441:4410])
+        assert growth < 0.1 if damping else 0.8 < growth < 1.25, (options, growth)
