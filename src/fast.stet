@@ -8,8 +8,8 @@
 import parallel
 import ./chart { Chart, Pair, lanes, shelf_size, velocity_part }
 import ./grid { Cell, Mask, side }
+import ./motion { least_speed }
 import ./placement { Placement, Plan }
-import ./skin { least_speed }
 import ./tiling { Tiling, tile_count, tiles_per_phase }
 import ./tuning { Step }
 

@@ -1,11 +1,8 @@
 // The state of a drum's skin, and the plain cell-by-cell way to advance it. The arithmetic here is
 // the definition that fast.stet has to match, bit for bit.
 import ./grid { Cell, Mask, cell_count, side }
+import ./motion { Motion, least_speed }
 import ./tuning { Step }
-
-// A cell that's slower than this stops, some 300 dB below the strike. Otherwise a fading drum would
-// end up in subnormal floats, which are many times slower to compute with.
-pub const least_speed: F32 = 1e-20
 
 pub type Field = List<F32> where it.size == cell_count
 
@@ -15,6 +12,7 @@ pub data Skin { mask: Mask, pull: Field, velocity: Field }
 
 pub fn Skin.at_rest(mask: Mask) -> Skin {
   claim result.rim_is_still()
+  claim identical(result, Skin.still(mask))
 
   Skin { mask, pull: List.filled(cell_count, F32(0)), velocity: List.filled(cell_count, F32(0)) }
 }
@@ -22,7 +20,7 @@ pub fn Skin.at_rest(mask: Mask) -> Skin {
 // Whether the rim, and everything outside it, is level and at rest.
 pub spec fn Skin.rim_is_still(self) -> Bool {
   every cell in 0..cell_count {
-    @mask.is_skin[cell] or (@pull[cell] == 0.0 and @velocity[cell] == 0.0)
+    @mask.is_skin[cell] or identical(@motion_at(cell), Motion.still())
   }
 }
 
@@ -30,6 +28,7 @@ pub spec fn Skin.rim_is_still(self) -> Bool {
 pub fn Skin.push(edit self, cell: Cell, speed: F32, step: Step) {
   claim @mask == old @mask
   claim if (old self).rim_is_still() { @rim_is_still() }
+  claim identical(self, (old self).pushed(cell, speed, step))
 
   if not @mask.is_skin[cell] { return }
   @velocity[cell] += speed
@@ -40,8 +39,13 @@ pub fn Skin.push(edit self, cell: Cell, speed: F32, step: Step) {
 pub fn Skin.run(edit self, step: Step, pickup: Cell, edit heard: [F32]) {
   claim @mask == old @mask
   claim if (old self).rim_is_still() { @rim_is_still() }
+  claim identical(self, (old self).stepped(step, heard.size))
+  claim (old self).sounds_like(heard, step, pickup)
 
-  for edit velocity in heard {
+  for time, edit velocity in heard {
+    invariant identical(self, (old self).stepped(step, time))
+    invariant (old self).sounds_like(heard[..time], step, pickup)
+
     @advance(step)
     velocity = @velocity[pickup]
   }
@@ -50,9 +54,17 @@ pub fn Skin.run(edit self, step: Step, pickup: Cell, edit heard: [F32]) {
 fn Skin.advance(edit self, step: Step) {
   claim @mask == old @mask
   claim if (old self).rim_is_still() { @rim_is_still() }
+  claim identical(self, (old self).next(step))
 
   forces = List.filled_by(cell_count, cell => @force_on(cell))
   for cell in 0..cell_count {
+    invariant every other in 0..cell_count {
+      identical(
+        @motion_at(other),
+        if other < cell { (old self).next_at(other, step) } else { (old self).motion_at(other) },
+      )
+    }
+
     if not @mask.is_skin[cell] { continue }
 
     before = @velocity[cell]
@@ -71,4 +83,60 @@ fn Skin.force_on(self, cell: Cell) -> F32 {
 
   neighbors = (@pull[cell - side] + @pull[cell + side]) + (@pull[cell - 1] + @pull[cell + 1])
   @pull[cell].mul_add(-4.0, neighbors)
+}
+
+// The rest of this file says what becomes of a whole skin, for both engines' claims to use.
+
+pub spec fn Skin.motion_at(self, cell: Cell) -> Motion {
+  Motion { pull: @pull[cell], velocity: @velocity[cell] }
+}
+
+pub spec fn Skin.still(mask: Mask) -> Skin {
+  zeros = range_list(0, cell_count).map(_ => F32(0))
+  Skin { mask, pull: zeros, velocity: zeros }
+}
+
+pub spec fn Skin.pushed(self, cell: Cell, speed: F32, step: Step) -> Skin {
+  if not @mask.is_skin[cell] { return self }
+
+  Motion { pull, velocity } = @motion_at(cell).pushed(speed, step)
+  Skin {
+    mask: @mask,
+    pull: @pull.with_item_at(cell, pull),
+    velocity: @velocity.with_item_at(cell, velocity),
+  }
+}
+
+pub spec fn Skin.next_at(self, cell: Cell, step: Step) -> Motion {
+  if not @mask.is_skin[cell] { return @motion_at(cell) }
+
+  neighbors = (@pull[cell - side] + @pull[cell + side]) + (@pull[cell - 1] + @pull[cell + 1])
+  @motion_at(cell).next(neighbors, step)
+}
+
+pub spec fn Skin.next(self, step: Step) -> Skin {
+  opaque
+
+  claim result.mask == @mask
+  claim every cell in 0..cell_count { identical(result.motion_at(cell), @next_at(cell, step)) }
+
+  Skin {
+    mask: @mask,
+    pull: range_list(0, cell_count).map(cell => @next_at(cell, step).pull),
+    velocity: range_list(0, cell_count).map(cell => @next_at(cell, step).velocity),
+  }
+}
+
+pub spec fn Skin.stepped(self, step: Step, count: Int) -> Skin {
+  claim result.mask == @mask
+  claim if @rim_is_still() { result.rim_is_still() }
+
+  if count <= 0 { self } else { @stepped(step, count - 1).next(step) }
+}
+
+// Whether `heard` has the pickup's velocity after each of the next steps.
+pub spec fn Skin.sounds_like(self, heard: [F32], step: Step, pickup: Cell) -> Bool {
+  every time in 0..heard.size {
+    identical(heard[time], @stepped(step, time + 1).velocity[pickup])
+  }
 }
