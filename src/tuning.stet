@@ -45,18 +45,22 @@ pub data Step {
 
 // The ripples that fit on any skin have curvatures (eigenvalues of the five-point Laplacian, with
 // the sign dropped) between these: 8 sin²(π / 254) for the whole grid, and 8 for a checkerboard.
-const least_curvature = 0.001
-const most_curvature = 8.0
+pub const least_curvature = 0.001
+pub const most_curvature = 8.0
 
-// A step multiplies each ripple's height and velocity by a 2 × 2 matrix. This is its determinant,
-// which is the share of the ripple's energy that's left afterward.
-spec fn energy_kept(step: Step, curvature: F64) -> F64 {
+// A step multiplies each ripple's pull and velocity by a 2 × 2 matrix, as motion.stet proves. This
+// is its determinant, which is the share of the ripple's energy that's left afterward.
+pub spec fn energy_kept(step: Step, curvature: F64) -> F64 {
   F64(step.retention) - F64(step.friction) * curvature
+}
+
+pub spec fn matrix_trace(step: Step, curvature: F64) -> F64 {
+  1.0 + F64(step.retention) - F64(step.coupling) * curvature
 }
 
 // Von Neumann's condition: by Jury's test, neither eigenvalue of that matrix lets a ripple grow.
 spec fn is_stable(step: Step, curvature: F64) -> Bool {
-  trace = 1.0 + F64(step.retention) - F64(step.coupling) * curvature
+  trace = matrix_trace(step, curvature)
   -1.0 < energy_kept(step, curvature) <= 1.0 and trace.abs() < 1.0 + energy_kept(step, curvature)
 }
 
@@ -68,6 +72,13 @@ pub proof fn no_ripple_grows(tuning: Tuning, curvature: F64) {
 pub proof fn every_damped_ripple_shrinks(tuning: Tuning, curvature: F64) {
   require least_curvature <= curvature <= most_curvature, tuning.damping > 0.0
   claim energy_kept(tuning.step(), curvature) < 1.0
+}
+
+// Energy should fall at the rate 2σ or faster, and rounding the coefficients leaves 90% of that.
+pub proof fn damping_survives_rounding(tuning: Tuning, curvature: F64) {
+  require least_curvature <= curvature <= most_curvature
+  claim (1.0 - energy_kept(tuning.step(), curvature)) * F64(sample_rate * tuning.steps_per_sample())
+    >= 0.9 * 2.0 * tuning.damping
 }
 
 // These three are for a step that lasts a whole sample.
@@ -96,6 +107,8 @@ pub fn Tuning.steps_per_sample(self) -> StepsPerSample {
 
 pub fn Tuning.step(self) -> Step {
   claim never panics
+  claim 0.99 <= result.retention <= 1.0
+  claim 0.0 <= result.friction <= 0.25 and 0.0 <= result.coupling <= 0.5
 
   steps = @steps_per_sample()
   friction = @friction() / F64(steps)
