@@ -14,6 +14,8 @@
 // Tiles 0 and 1 run on one core, 2 and 3 on the next, and so on. So an even tile's upper half and
 // an odd tile's lower half come from another core's cache, which is slow. A tile is therefore cut
 // into slanting slices, and starts with the one that needs the fewest of those rows.
+part proofs/tiling
+
 import ./grid { side }
 
 pub const tiles_per_phase = 4
@@ -45,6 +47,7 @@ pub data Pass { step: Size, rows: Rows }
 
 // Tile 0 starts on the row `first_middle` and those above it.
 pub data Tiling { skin: Rows, first_middle: Int, depth: Depth }
+  where 0 <= skin.top <= skin.bottom <= side, -2 * side <= first_middle <= 2 * side
 
 // Returns the tiling that should be quickest. `blocks` has the number with skin in each row.
 pub fn Tiling.of(blocks: [Int]) -> Tiling {
@@ -107,27 +110,59 @@ fn is_at_end(tile: Tile) -> Bool { tile == 0 or tile == tile_count - 1 }
 
 // All of a tile's work, in order. A pass may have a row without skin at each end.
 pub fn Tiling.passes(self, tile: Tile) -> List<Pass> {
+  claim @is_whole_work(tile, result)
+
   var passes = List<Pass>(), start = 0
   while start < @depth {
+    invariant start >= 0 and @is_in_order(tile, passes)
+    invariant every y in @skin.top..@skin.bottom {
+      @step_after(tile, passes, y) == @step_after_slices(tile, start, y)
+    }
+
     end = start + if start == 0 { first_slice_width } else { slice_width }
     for step in 0..2 * @depth {
-      var rows = @rows_in_step(tile, step)
-      (near, far) = (@slice_edge(tile, start, step), @slice_edge(tile, end, step))
-      if tile % 2 == 0 {
-        if start > 0 { rows.bottom = min(rows.bottom, near) }
-        if end < @depth { rows.top = max(rows.top, far) }
-      } else {
-        if start > 0 { rows.top = max(rows.top, near) }
-        if end < @depth { rows.bottom = min(rows.bottom, far) }
+      invariant @is_in_order(tile, passes)
+      invariant every y in @skin.top..@skin.bottom {
+        @step_after(tile, passes, y) == @step_in_slice(tile, start, end, step, y)
       }
 
-      if rows.top < rows.bottom { passes.push(Pass { step, rows }) }
+      rows = @rows_in_slice(tile, start, end, step)
+      if rows.top < rows.bottom {
+        proof extends_in_order(self, tile, passes, Pass { step, rows })
+        passes.push(Pass { step, rows })
+      }
     }
 
     start = end
   }
 
   passes
+}
+
+// The rows that take a step in the slice from `start` to `end`, which count pairs of rows.
+fn Tiling.rows_in_slice(self, tile: Tile, start: Int, end: Int, step: Int) -> Rows {
+  proved require 0 <= start < end and start < @depth and 0 <= step < 2 * @depth
+  claim if result.top < result.bottom { @has_room_for(tile, result) }
+  claim every y in @skin.top..@skin.bottom {
+    @step_in_slice(tile, start, end, step + 1, y)
+      == @step_in_slice(tile, start, end, step, y) + Int(result.has(y))
+  }
+
+  claim every y in @skin.top..@skin.bottom {
+    @is_ready(Pass { step, rows: result }, y, @step_in_slice(tile, start, end, step, y))
+  }
+
+  var rows = @rows_in_step(tile, step)
+  (near, far) = (@slice_edge(tile, start, step), @slice_edge(tile, end, step))
+  if tile % 2 == 0 {
+    if start > 0 { rows.bottom = min(rows.bottom, near) }
+    if end < @depth { rows.top = max(rows.top, far) }
+  } else {
+    if start > 0 { rows.top = max(rows.top, near) }
+    if end < @depth { rows.bottom = min(rows.bottom, far) }
+  }
+
+  rows
 }
 
 // Where the slices with so many pairs of rows end in a step. The edge backs away from the other
