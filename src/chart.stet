@@ -1,7 +1,9 @@
 // Says where the vector code keeps each cell, and lists each tile's work as places in memory, so
 // that none of that is worked out while the drum sounds.
+part proofs/chart
+
 import ./grid { Coordinate, side }
-import ./tiling { Rows, Tile, Tiling }
+import ./tiling { Pass, Rows, Tile, Tiling }
 
 // A row is cut into blocks of this many cells.
 pub const lanes = 16
@@ -22,11 +24,23 @@ const rows_fetched_first = 4
 const pairs_per_fetch = 5
 
 // For each block, a bit for each cell that's skin.
-pub type Blocks { skin_lanes: List<u16> }
+pub type Blocks { skin_lanes: List<u16> } where skin_lanes.size == side * columns
 
-pub fn Blocks.empty() -> Blocks { Blocks { skin_lanes: List.filled(side * columns, u16(0)) } }
+pub fn Blocks.empty() -> Blocks {
+  claim every x: Int {
+    every y: Int { not result.has_skin(x, y) }
+  }
+
+  Blocks { skin_lanes: List.filled(side * columns, u16(0)) }
+}
 
 pub fn Blocks.add(edit self, x: Coordinate, y: Coordinate) {
+  claim every column in 0..side {
+    every row in 0..side {
+      @has_skin(column, row) == ((old self).has_skin(column, row) or (column == x and row == y))
+    }
+  }
+
   @skin_lanes[y * columns + x / lanes] |= u16(1) << (x % lanes)
 }
 
@@ -74,6 +88,8 @@ pub data Pair {
   below: Place,
   upper_skin: u16,
   lower_skin: u16,
+  x: ProofOnly<Int>,  // The column and row of the upper block's first cell.
+  y: ProofOnly<Int>,
 }
 
 // A tiling's Pass, with the pairs that it advances and the arrivals to ask for first.
@@ -92,18 +108,34 @@ fn Pair.fits(self, size: Size) -> Bool {
 }
 
 pub fn Chart.of(tile: Tile, tiling: Tiling, blocks: Blocks) -> Chart {
+  claim result.is_for(Area { tile, tiling, blocks })
+
   Rows { top, bottom } = tiling.rows_used(tile)
   origin = tile * shelf_size(tiling)
   starts = List.filled_by(bottom - top, row => place_of(tiling, 0, top + row) - origin)
 
   // The pairs that start on every other row come first, so that those of a pass are in one run.
+  spec area = Area { tile, tiling, blocks }
   var pairs = List<Pair>(), pairs_before = List.filled(bottom - top, 0)
-  for first in [1, 2] {
+  for first in 1..3 {
+    invariant area.is_listed(pairs, rank_base(first))
+      and area.is_indexed(pairs, pairs_before, rank_base(first))
+
+    proof half_starts_at_its_first_row(area, pairs, pairs_before, first)
     for row in first..starts.size by 2 {
+      invariant area.is_listed(pairs, rank(row, 0))
+        and area.is_indexed(pairs, pairs_before, rank(row, 0))
+
       pairs_before[row] = pairs.size
-      if row + 2 >= starts.size { break }
+      if row + 2 >= starts.size {
+        proof last_row_ends_its_half(area, pairs, pairs_before, row)
+        break
+      }
 
       for column in 0..columns {
+        invariant area.is_listed(pairs, rank(row, column * lanes))
+          and area.is_indexed(pairs, pairs_before, rank(row, 0) + 1)
+
         (upper_skin, lower_skin) = (blocks.at(column, top + row), blocks.at(column, top + row + 1))
         if upper_skin == 0 and lower_skin == 0 { continue }
 
@@ -115,6 +147,8 @@ pub fn Chart.of(tile: Tile, tiling: Tiling, blocks: Blocks) -> Chart {
           below: u16(starts[row + 2] + x),
           upper_skin,
           lower_skin,
+          x: proof_only(x),
+          y: proof_only(top + row),
         })
       }
     }
@@ -130,8 +164,16 @@ pub fn Chart.of(tile: Tile, tiling: Tiling, blocks: Blocks) -> Chart {
   }
 
   var legs = List<Leg>(), pairs_done = 0
-  for pass in tiling.passes(tile) {
+  passes = tiling.passes(tile)
+  for index, pass in passes {
+    invariant legs.size == index
+    invariant every at in 0..index {
+      legs[at].pass() == passes[at]
+        and area.is_covered(pairs, legs[at].first, legs[at].end, passes[at].rows)
+    }
+
     (first, end) = (pairs_before[pass.rows.top - top], pairs_before[pass.rows.bottom - top])
+    proof run_covers_its_rows(area, pairs, pairs_before, pass.rows)
     pairs_done += end - first
     legs.push(Leg {
       step: u8(pass.step),
@@ -143,5 +185,6 @@ pub fn Chart.of(tile: Tile, tiling: Tiling, blocks: Blocks) -> Chart {
     })
   }
 
+  prove legs.map(leg => leg.pass()) == passes
   Chart { size: 2 * shelf_size(tiling), legs, pairs, arrivals }
 }

@@ -7,7 +7,7 @@ import ./grid { Cell, Mask, side }
 import ./tiling { Tiling }
 
 // Rows and columns trade places first, and then the skin moves `shift` cells to the right.
-pub data Placement { is_transposed: Bool, shift: Int }
+pub data Placement { is_transposed: Bool, shift: Int } where -side <= shift <= side
 
 // A way to lay a skin out, with an estimate of the time that a step would take.
 pub data Plan { placement: Placement, tiling: Tiling, time: F64 }
@@ -23,9 +23,30 @@ pub fn Placement.position_of(self, cell: Cell) -> (Int, Int) {
   if @is_transposed { (y + @shift, x) } else { (x + @shift, y) }
 }
 
+// The cell that ends up at a column and row, if any does.
+pub spec fn Placement.cell_at(self, x: Int, y: Int) -> Cell? {
+  (column, row) = if @is_transposed { (y, x - @shift) } else { (x - @shift, y) }
+  if 0 <= column < side and 0 <= row < side { grid.cell_at(column, row) } else { none }
+}
+
+pub spec fn Placement.has_skin(self, mask: Mask, x: Int, y: Int) -> Bool {
+  @cell_at(x, y) is some(cell) and mask.is_skin[cell]
+}
+
 pub fn Placement.blocks_of(self, mask: Mask) -> Blocks {
+  claim every x: Int {
+    every y: Int { result.has_skin(x, y) == @has_skin(mask, x, y) }
+  }
+
   var blocks = Blocks.empty()
   for cell, is_skin in mask.is_skin {
+    invariant every x: Int {
+      every y: Int {
+        blocks.has_skin(x, y)
+          == (@cell_at(x, y) is some(done) and done < cell and mask.is_skin[done])
+      }
+    }
+
     if not is_skin { continue }
     (x, y) = @position_of(cell)
     blocks.add(x, y)

@@ -73,3 +73,33 @@ spec fn Tiling.step_after_slices(self, tile: Tile, pairs: Int, y: Int) -> Int {
 spec fn Tiling.step_in_slice(self, tile: Tile, start: Int, end: Int, step: Int, y: Int) -> Int {
   max(@step_after_slices(tile, start, y), min(step, @step_after_slices(tile, end, y)))
 }
+
+// The rows that any tile uses.
+pub spec fn Tiling.stored_rows(self) -> Rows {
+  Rows { top: @rows_used(0).top, bottom: @rows_used(tile_count - 1).bottom }
+}
+
+pub proof fn slots_are_in_order(tiling: Tiling, upper: Int, lower: Int) {
+  require -1000 <= upper < lower <= 2000
+  claim tiling.slot_of(upper) < tiling.slot_of(lower)
+
+  prove every y in upper..lower { tiling.slot_of(y) < tiling.slot_of(y + 1) } by {
+    next_slot_is_later(tiling, y)
+  }
+
+  prove every y in upper..lower { tiling.slot_of(upper) < tiling.slot_of(y + 1) }
+}
+
+proof fn next_slot_is_later(tiling: Tiling, y: Int) {
+  require -1000 <= y < 2000
+  claim tiling.slot_of(y) < tiling.slot_of(y + 1)
+}
+
+pub proof fn slot_is_on_own_shelves(tiling: Tiling, tile: Tile, y: Int) {
+  require tiling.rows_used(tile).has(y)
+  claim tile * tiling.slots_per_shelf()
+      <= tiling.slot_of(y)
+      < (tile + 2) * tiling.slots_per_shelf() by {
+    cases tile
+  }
+}
