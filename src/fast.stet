@@ -5,10 +5,12 @@
 // - A few rows take many steps before the next few do, as tiling.stet lays out. The four tiles of a
 //   phase run on a thread each.
 // - Each tile just follows its chart, which chart.stet draws up once.
+part proofs/block
+
 import parallel
-import ./chart { Chart, Pair, lanes, shelf_size, velocity_part }
+import ./chart { Chart, Pair, has_lane, lanes, shelf_size, velocity_part }
 import ./grid { Cell, Mask, side }
-import ./motion { least_speed }
+import ./motion { Motion, least_speed }
 import ./placement { Placement, Plan }
 import ./tiling { Tiling, tile_count, tiles_per_phase }
 import ./tuning { Step }
@@ -169,6 +171,10 @@ simd fn Job.advance_tile(
 }
 
 inline fn advance_pair(edit cells: [F32], pair: Pair, source: Int, step: Step) {
+  claim if (source == 0 or source == side) and pair.lower > pair.upper + 3 * side {
+    pair_has_advanced(old cells, cells, pair, source, step)
+  }
+
   upper = load(cells, pair.upper + source)
   lower = load(cells, pair.lower + source)
   around_upper = add(load(cells, pair.above + source), lower)
@@ -187,16 +193,44 @@ inline fn advance_block(
   is_skin: u16,
   step: Step,
 ) {
+  claim if source == 0 or source == side {
+    every k in 0..lanes {
+      is_next(
+        motion_in(cells, at + k, side - source),
+        Motion { pull: pull[k], velocity: value_in(old cells, at + k + velocity_part) },
+        vertical[k] + beside(old cells, at + k + source),
+        has_lane(is_skin, k),
+        step,
+      )
+    }
+  }
+
+  claim every place in 0..cells.size {
+    writes(at, source, place) or identical(cells[place], (old cells)[place])
+  }
+
   // At the ends of a row, one neighbor is from another part. Those cells are always masked.
   horizontal = add(load(cells, at + source - 1), load(cells, at + source + 1))
   before = load(cells, at + velocity_part)
 
   var next_pull = [F32(0); lanes], after = [F32(0); lanes]
   for k in 0..lanes {
+    invariant every done in 0..k {
+      is_next(
+        Motion { pull: next_pull[done], velocity: after[done] },
+        Motion { pull: pull[done], velocity: before[done] },
+        vertical[done] + horizontal[done],
+        has_lane(is_skin, done),
+        step,
+      )
+    }
+
     force = pull[k].mul_add(-4.0, vertical[k] + horizontal[k])
     pushed = before[k].mul_add(step.retention, force)
-    after[k] = if (is_skin >> k) & 1 != 0 and pushed.abs() > least_speed { pushed } else { 0.0 }
-    next_pull[k] = after[k].mul_add(step.coupling, before[k].mul_add(-step.friction, pull[k]))
+    can_move = (is_skin >> k) & 1 != 0
+    after[k] = if can_move and pushed.abs() > least_speed { pushed } else { 0.0 }
+    moved = after[k].mul_add(step.coupling, before[k].mul_add(-step.friction, pull[k]))
+    next_pull[k] = if can_move { moved } else { 0.0 }
   }
 
   store(edit cells, at + velocity_part, after)
@@ -204,6 +238,8 @@ inline fn advance_block(
 }
 
 inline fn add(a: Block, b: Block) -> Block {
+  claim every k in 0..lanes { identical(result[k], a[k] + b[k]) }
+
   var sum = [F32(0); lanes]
   for k in 0..lanes { sum[k] = a[k] + b[k] }
   sum
@@ -211,6 +247,7 @@ inline fn add(a: Block, b: Block) -> Block {
 
 inline fn load(cells: [F32], at: Int) -> Block {
   require 0 <= at <= cells.size - lanes
+  claim every k in 0..lanes { identical(result[k], cells[at + k]) }
 
   var block = [F32(0); lanes]
   for k in 0..lanes { block[k] = cells[at + k] }
@@ -219,6 +256,12 @@ inline fn load(cells: [F32], at: Int) -> Block {
 
 inline fn store(edit cells: [F32], at: Int, block: Block) {
   require 0 <= at <= cells.size - lanes
+  claim every place in 0..cells.size {
+    identical(
+      cells[place],
+      if at <= place < at + lanes { block[place - at] } else { (old cells)[place] },
+    )
+  }
 
   for k in 0..lanes { cells[at + k] = block[k] }
 }
