@@ -3,7 +3,7 @@
 part proofs/chart
 
 import ./grid { Coordinate, side }
-import ./tiling { Pass, Rows, Tile, Tiling }
+import ./tiling { Pass, Rows, Tile, Tiling, slots_are_in_order }
 
 // A row is cut into blocks of this many cells.
 pub const lanes = 16
@@ -96,7 +96,13 @@ pub data Pair {
 pub data Leg { step: u8, top: i16, bottom: i16, first: u16, end: u16, arrivals_due: u16 }
 
 // A tile's work. `size` is that of its two shelves.
-pub data Chart { size: Size, legs: List<Leg>, pairs: List<Pair>, arrivals: List<u16> }
+pub data Chart {
+  size: Size,
+  legs: List<Leg>,
+  pairs: List<Pair>,
+  arrivals: List<u16>,
+  area: ProofOnly<Area>,
+}
   where every at in 0..pairs.size { pairs[at].fits(size) },
     every at in 0..legs.size { legs[at].end <= pairs.size }
 
@@ -108,7 +114,7 @@ fn Pair.fits(self, size: Size) -> Bool {
 }
 
 pub fn Chart.of(tile: Tile, tiling: Tiling, blocks: Blocks) -> Chart {
-  claim result.is_for(Area { tile, tiling, blocks })
+  claim identical(result.area, Area { tile, tiling, blocks }) and result.is_for(result.area)
 
   Rows { top, bottom } = tiling.rows_used(tile)
   origin = tile * shelf_size(tiling)
@@ -186,5 +192,5 @@ pub fn Chart.of(tile: Tile, tiling: Tiling, blocks: Blocks) -> Chart {
   }
 
   prove legs.map(leg => leg.pass()) == passes
-  Chart { size: 2 * shelf_size(tiling), legs, pairs, arrivals }
+  Chart { size: 2 * shelf_size(tiling), legs, pairs, arrivals, area: proof_only(area) }
 }

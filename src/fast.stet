@@ -5,14 +5,15 @@
 // - A few rows take many steps before the next few do, as tiling.stet lays out. The four tiles of a
 //   phase run on a thread each.
 // - Each tile just follows its chart, which chart.stet draws up once.
-part proofs/block
+part proofs/block, proofs/course, proofs/tile
 
 import parallel
-import ./chart { Chart, Pair, has_lane, lanes, shelf_size, velocity_part }
+import ./chart { Area, Chart, Leg, Pair, has_lane, lanes, row_start, shelf_size, velocity_part }
 import ./grid { Cell, Mask, side }
 import ./motion { Motion, least_speed }
 import ./placement { Placement, Plan }
-import ./tiling { Tiling, tile_count, tiles_per_phase }
+import ./skin { Skin }
+import ./tiling { Pass, Tiling, tile_count, tiles_per_phase }
 import ./tuning { Step }
 
 type Block = [F32; lanes]
@@ -24,7 +25,8 @@ pub type Sheet {
   tiling: Tiling,
   charts: List<Chart>,  // One for each tile.
   cells: List<F32>,
-  steps_taken: Size = 0,  // Not counting any that were skipped.
+  steps_taken: Size = 0,               // Not counting any that were skipped.
+  pub readonly skin: ProofOnly<Skin>,  // The plain skin that has had the same pushes and steps.
 }
 
 pub fn Sheet.at_rest(mask: Mask) -> Sheet {
@@ -38,6 +40,7 @@ pub fn Sheet.at_rest(mask: Mask) -> Sheet {
     tiling,
     charts: List.filled_by(tile_count, tile => Chart.of(tile, tiling, blocks)),
     cells: List.filled((tile_count + 1) * shelf_size(tiling), F32(0)),
+    skin: proof_only(Skin.still(mask)),
   }
 }
 
@@ -45,6 +48,15 @@ pub fn Sheet.at_rest(mask: Mask) -> Sheet {
 pub spec fn Sheet.rim_is_still(self) -> Bool {
   every cell in 0..grid.cell_count {
     @mask.is_skin[cell] or every part in 0..3 { @value_at(cell, part * side) == 0.0 }
+  }
+}
+
+// Whether the skin is in the rows that the tiles advance, and clear of the ends of each.
+spec fn lies_inside(mask: Mask, placement: Placement, tiling: Tiling) -> Bool {
+  every x: Int {
+    every y: Int {
+      if placement.has_skin(mask, x, y) { 0 < x < side - 1 and tiling.skin.has(y) }
+    }
   }
 }
 
@@ -100,6 +112,7 @@ fn Sheet.advance(edit self, step: Step, pickup: Cell, edit heard: [F32]) {
     } else {
       none
     },
+    course: proof_only(@course(step)),
   }
 
   // Each thread has its own record of the pickup, which is zero where another had that row.
@@ -137,7 +150,7 @@ fn Sheet.place_of(self, cell: Cell) -> Int {
 
 // What all the tiles of a run have in common. The pickup has a row and a place, unless it's on the
 // rim, where it hears nothing.
-data Job { step: Step, steps_taken: Size, pickup: (Int, Int)? }
+data Job { step: Step, steps_taken: Size, pickup: (Int, Int)?, course: ProofOnly<Course> }
 
 // Takes a tile's steps from the time `start`, leaving out any that come before or after the run.
 // `cells` are its shelves, which begin at the place `origin`.
@@ -151,10 +164,35 @@ simd fn Job.advance_tile(
 ) {
   require cells.size == chart.size
 
+  spec work = Work { course: @course, area: chart.area, start, count: (old heard).size }
+  spec passes = chart.passes()
+  spec is_ready = work.is_set_for(self, chart, origin) and work.has_done(old cells, [])
+  claim if is_ready {
+    work.has_done(cells, passes) and work.keeps_other_rows(old cells, cells)
+  }
+
+  claim if is_ready { work.has_recorded(old heard, heard, @pickup, passes) }
+
   var fetched = 0
-  for leg in chart.legs {
+  for index, leg in chart.legs {
+    spec done = passes[..index]
+
+    invariant if is_ready {
+      work.has_done(cells, done) and work.keeps_other_rows(old cells, cells)
+    }
+
+    invariant if is_ready { work.has_recorded(old heard, heard, @pickup, done) }
+
+    prove passes[..index + 1] == done + [leg.pass()]
+    prove if is_ready {
+      work.area.tiling.can_follow(work.area.tile, done, leg.pass())
+    }
+
     time = start + leg.step
-    if not (0 <= time < heard.size) { continue }
+    if not (0 <= time < heard.size) {
+      proof if is_ready { skipped_pass_changes_no_time(work, cells, done, leg.pass()) }
+      continue
+    }
 
     for place in chart.arrivals[fetched..leg.arrivals_due] {
       for part in 0..3 { cells.prefetch(place + part * side) }
@@ -162,10 +200,29 @@ simd fn Job.advance_tile(
 
     fetched = leg.arrivals_due
     source = pull_part(@steps_taken + time)
-    for at in leg.first..leg.end { advance_pair(edit cells, chart.pairs[at], source, @step) }
+    spec stage = Stage { work, done, pairs: chart.pairs, leg }
+    prove if is_ready { stage.is_due() and source == stage.source() }
+    for at in leg.first..leg.end {
+      invariant if is_ready {
+        stage.has_got_to(cells, at) and work.keeps_other_rows(old cells, cells)
+      }
 
+      spec before = cells
+      advance_pair(edit cells, chart.pairs[at], source, @step)
+      proof if is_ready {
+        pair_rows_are_apart(work.area, chart.pairs[at])
+        pair_moves_the_pass_on(stage, before, cells, at)
+      }
+    }
+
+    proof if is_ready { last_pair_ends_the_pass(stage, cells) }
+    spec had = heard
     if @pickup is some((row, place)) and leg.top <= row < leg.bottom {
       heard[time] = cells[place - origin + velocity_part]
+    }
+
+    proof if is_ready {
+      pass_is_recorded(work, self, cells, old heard, had, heard, done, leg.pass())
     }
   }
 }

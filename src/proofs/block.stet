@@ -66,3 +66,77 @@ spec fn pair_has_advanced(
         or identical(after[place], before[place])
     }
 }
+
+proof fn rows_are_apart(area: Area, y: Int, other: Int) {
+  require area.rows().has(y), area.rows().has(other)
+  claim if y < other { area.place_of(0, other) > area.place_of(0, y) + 3 * side }
+  claim if other < y { area.place_of(0, y) > area.place_of(0, other) + 3 * side }
+
+  if y < other { chart.rows_are_in_order(area.tiling, y, other) }
+  if other < y { chart.rows_are_in_order(area.tiling, other, y) }
+}
+
+proof fn pair_rows_are_apart(area: Area, pair: Pair) {
+  require area.is_right(pair)
+  claim pair.lower > pair.upper + 3 * side
+
+  unfold area.is_right(pair)
+  rows_are_apart(area, pair.y, pair.y + 1)
+}
+
+// Restates a pair's step for one of its cells, by column and row.
+proof fn lane_advances(
+  area: Area,
+  before: [F32],
+  after: [F32],
+  pair: Pair,
+  source: Int,
+  step: Step,
+  x: Int,
+  y: Int,
+) {
+  require area.is_right(pair), pair.has(x, y), source == 0 or source == side
+  require pair_has_advanced(before, after, pair, source, step)
+
+  spec place = area.place_of(x, y)
+  spec vertical = value_in(before, area.place_of(x, y - 1) + source)
+    + value_in(before, area.place_of(x, y + 1) + source)
+  claim is_next(
+    motion_in(after, place, side - source),
+    motion_in(before, place, source),
+    vertical + beside(before, place + source),
+    area.blocks.has_skin(x, y),
+    step,
+  )
+  claim identical(value_in(after, place + source), value_in(before, place + source))
+
+  unfold area.is_right(pair)
+  rows_are_apart(area, pair.y, pair.y + 1)
+  lane = x - pair.x
+  prove has_lane(if y == pair.y { pair.upper_skin } else { pair.lower_skin }, lane)
+    == area.blocks.has_skin(x, y)
+}
+
+proof fn other_cell_stays(
+  area: Area,
+  before: [F32],
+  after: [F32],
+  pair: Pair,
+  source: Int,
+  step: Step,
+  x: Int,
+  y: Int,
+) {
+  require area.is_right(pair), not pair.has(x, y), source == 0 or source == side
+  require pair_has_advanced(before, after, pair, source, step), area.rows().has(y), 0 <= x < side
+  claim is_unchanged(before, after, area.place_of(x, y))
+
+  unfold area.is_right(pair)
+  rows_are_apart(area, pair.y, y)
+  rows_are_apart(area, pair.y + 1, y)
+}
+
+spec fn is_unchanged(before: [F32], after: [F32], place: Int) -> Bool {
+  identical(motion_in(after, place, 0), motion_in(before, place, 0))
+    and identical(motion_in(after, place, side), motion_in(before, place, side))
+}

@@ -15,6 +15,13 @@ pub spec fn row_start(tiling: Tiling, y: Int) -> Int {
   if -1000 <= y <= 2000 { place_of(tiling, 0, y) } else { 0 }
 }
 
+pub proof fn rows_are_in_order(tiling: Tiling, upper: Int, lower: Int) {
+  require -1000 <= upper < lower <= 2000
+  claim row_start(tiling, lower) > row_start(tiling, upper) + 3 * side
+
+  slots_are_in_order(tiling, upper, lower)
+}
+
 // What a chart is drawn up for.
 pub spec data Area { tile: Tile, tiling: Tiling, blocks: Blocks }
 
