@@ -3,7 +3,7 @@
 part proofs/chart
 
 import ./grid { Coordinate, side }
-import ./tiling { Pass, Rows, Tile, Tiling, slots_are_in_order }
+import ./tiling { Pass, Rows, Tile, Tiling, slot_is_on_own_shelves, slots_are_in_order }
 
 // A row is cut into blocks of this many cells.
 pub const lanes = 16

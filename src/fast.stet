@@ -5,7 +5,7 @@
 // - A few rows take many steps before the next few do, as tiling.stet lays out. The four tiles of a
 //   phase run on a thread each.
 // - Each tile just follows its chart, which chart.stet draws up once.
-part proofs/block, proofs/course, proofs/tile
+part proofs/block, proofs/course, proofs/phase, proofs/tile
 
 import parallel
 import ./chart { Area, Chart, Leg, Pair, has_lane, lanes, row_start, shelf_size, velocity_part }
@@ -103,7 +103,6 @@ fn Sheet.is_at_rest(self) -> Bool {
 fn Sheet.advance(edit self, step: Step, pickup: Cell, edit heard: [F32]) {
   claim @mask == old @mask
 
-  (depth, shelf, count) = (@tiling.depth, shelf_size(@tiling), heard.size)
   job = Job {
     step,
     steps_taken: @steps_taken,
@@ -115,28 +114,7 @@ fn Sheet.advance(edit self, step: Step, pickup: Cell, edit heard: [F32]) {
     course: proof_only(@course(step)),
   }
 
-  // Each thread has its own record of the pickup, which is zero where another had that row.
-  var records = List.filled(tiles_per_phase * count, F32(0))
-  charts = @charts[..]
-  for phase in 0..count.ceil_div(depth) + 1 {
-    edit shelves = @cells[phase % 2 * shelf..]
-    parallel.each_index(tiles_per_phase, k => {
-      tile = 2 * k + phase % 2
-      job.advance_tile(
-        charts[tile],
-        tile * shelf,
-        (phase - 1) * depth,
-        edit shelves.chunk(k, 2 * shelf),
-        edit records.chunk(k, count),
-      )
-    })
-  }
-
-  heard.fill(0.0)
-  for k in 0..tiles_per_phase {
-    for time in 0..count { heard[time] += records[k * count + time] }
-  }
-
+  job.run(@charts, @tiling, edit @cells, edit heard)
   @steps_taken += heard.size
 }
 
@@ -151,6 +129,102 @@ fn Sheet.place_of(self, cell: Cell) -> Int {
 // What all the tiles of a run have in common. The pickup has a row and a place, unless it's on the
 // rim, where it hears nothing.
 data Job { step: Step, steps_taken: Size, pickup: (Int, Int)?, course: ProofOnly<Course> }
+
+// Takes a step for each item of `heard`.
+fn Job.run(self, charts: [Chart], tiling: Tiling, edit cells: [F32], edit heard: [F32]) {
+  proved require @is_set_for(charts, tiling) and @course.is_held_in(cells, 0)
+  claim @course.is_held_in(cells, heard.size)
+  claim every time in 0..heard.size {
+    identical(heard[time], if @pickup is some(spot) { @course.heard_at(spot, time) } else { 0.0 })
+  }
+
+  // Each thread has its own record of the pickup, which is zero where another had that row.
+  count = heard.size
+  var records = List.filled(tiles_per_phase * count, F32(0))
+  proof first_phase_starts_the_run(@course, count)
+  for phase in 0..count.ceil_div(tiling.depth) + 1 {
+    invariant records.size == tiles_per_phase * count
+    invariant @course.phase(phase, count).has_done(cells, 0)
+    invariant @course.phase(phase, count).has_recorded(records, @pickup, 0)
+
+    @advance_phase(charts, tiling, phase, count, edit cells, edit records)
+    proof phases_follow_on(@course, phase, count)
+  }
+
+  proof last_phase_ends_the_run(@course, count)
+  for time in 0..count {
+    invariant every done in 0..time {
+      identical(heard[done], if @pickup is some(spot) { @course.heard_at(spot, done) } else { 0.0 })
+    }
+
+    var sum = F32(0)
+    for k in 0..tiles_per_phase { sum += records[k * count + time] }
+    spec four = records_at(records, count, time)
+    prove identical(sum, 0.0 + four.0 + four.1 + four.2 + four.3)
+    proof if @pickup is some(spot) { records_add_up(@course, spot, time, four) }
+    heard[time] = sum
+  }
+}
+
+fn Job.advance_phase(
+  self,
+  charts: [Chart],
+  tiling: Tiling,
+  number: Size,
+  count: Size,
+  edit cells: [F32],
+  edit records: [F32],
+) {
+  spec phase = @course.phase(number, count)
+  proved require @is_set_for(charts, tiling)
+  proved require phase.has_done(cells, 0) and phase.has_recorded(records, @pickup, 0)
+  claim phase.has_done(cells, tiles_per_phase)
+    and phase.has_recorded(records, @pickup, tiles_per_phase)
+
+  shelf = shelf_size(tiling)
+  spec skipped = cells[..min(number % 2 * shelf, cells.size)]
+  edit shelves = cells[number % 2 * shelf..]
+  prove identical(skipped + shelves, old cells)
+  parallel.each_index(tiles_per_phase, k => {
+    invariant phase.has_done(skipped + shelves, k) and phase.has_recorded(records, @pickup, k)
+
+    tile = 2 * k + number % 2
+    spec (shelves_before, records_before) = (shelves, records)
+    @advance_tile(
+      charts[tile],
+      tile * shelf,
+      (number - 1) * tiling.depth,
+      edit shelves.chunk(k, 2 * shelf),
+      edit records.chunk(k, count),
+    )
+
+    spec (area, passes) = (charts[tile].area, charts[tile].passes())
+    proof {
+      prove area.tile == tile
+        and area.tiling == tiling
+        and tile / 2 == k
+        and tile % 2 == phase.parity
+      work = phase.work_of(area)
+      prove work.is_set_for(self, charts[tile], tile * shelf)
+      prove area.origin() == skipped.size + k * (2 * shelf) by { cases k }
+      (from, to) = (shelves_before.chunk(k, 2 * shelf), shelves.chunk(k, 2 * shelf))
+      (had, has) = (records_before.chunk(k, count), records.chunk(k, count))
+      tile_can_start(phase, area, skipped + shelves_before, from)
+      prove work.has_done(to, passes) and work.keeps_other_rows(from, to)
+      prove work.has_recorded(had, has, @pickup, passes)
+      tile_moves_the_phase_on(
+        phase,
+        area,
+        passes,
+        skipped + shelves_before,
+        skipped + shelves,
+        from,
+        to,
+      )
+      tile_adds_to_the_records(phase, area, passes, @pickup, records_before, records, had, has)
+    }
+  })
+}
 
 // Takes a tile's steps from the time `start`, leaving out any that come before or after the run.
 // `cells` are its shelves, which begin at the place `origin`.

@@ -22,6 +22,17 @@ pub proof fn rows_are_in_order(tiling: Tiling, upper: Int, lower: Int) {
   slots_are_in_order(tiling, upper, lower)
 }
 
+pub proof fn row_is_on_own_shelves(tiling: Tiling, tile: Tile, y: Int) {
+  require tiling.rows_used(tile).has(y)
+  claim tile * shelf_size(tiling)
+      <= row_start(tiling, y)
+      <= (tile + 2) * shelf_size(tiling) - 3 * side by {
+    cases tile
+  }
+
+  slot_is_on_own_shelves(tiling, tile, y)
+}
+
 // What a chart is drawn up for.
 pub spec data Area { tile: Tile, tiling: Tiling, blocks: Blocks }
 

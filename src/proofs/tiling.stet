@@ -103,3 +103,41 @@ pub proof fn slot_is_on_own_shelves(tiling: Tiling, tile: Tile, y: Int) {
     cases tile
   }
 }
+
+// The step that a row has got to in an even or an odd phase, once so many of its tiles have run.
+pub spec fn Tiling.step_in_phase(self, parity: Int, tiles_done: Int, y: Int) -> Int {
+  opaque
+
+  require parity is 0 | 1
+
+  if y < @middle_of(parity + 1) { return @step_of(parity, tiles_done > 0, y) }
+  if y < @middle_of(parity + 3) { return @step_of(parity + 2, tiles_done > 1, y) }
+  if y < @middle_of(parity + 5) { return @step_of(parity + 4, tiles_done > 2, y) }
+  @step_of(parity + 6, tiles_done > 3, y)
+}
+
+spec fn Tiling.step_of(self, tile: Tile, is_done: Bool, y: Int) -> Int {
+  if is_done { 2 * @depth - @first_step(tile, y) } else { @first_step(tile, y) }
+}
+
+pub proof fn tile_moves_only_its_own_rows(tiling: Tiling, tile: Tile, y: Int) {
+  require tiling.stored_rows().has(y)
+
+  spec before = tiling.step_in_phase(tile % 2, tile / 2, y)
+  spec after = tiling.step_in_phase(tile % 2, tile / 2 + 1, y)
+  spec first = tiling.first_step(tile, y)
+  claim if tiling.rows_used(tile).has(y) {
+    before == first and after == 2 * tiling.depth - first
+  } else {
+    after == before and first == tiling.depth
+  } by {
+    cases tile
+  }
+}
+
+pub proof fn phases_interlock(tiling: Tiling, parity: Int, y: Int) {
+  require parity is 0 | 1
+  claim 0 <= tiling.step_in_phase(parity, 0, y) <= tiling.depth
+  claim tiling.step_in_phase(parity, tiles_per_phase, y)
+    == tiling.depth + tiling.step_in_phase(1 - parity, 0, y)
+}
