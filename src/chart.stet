@@ -48,6 +48,22 @@ fn Blocks.at(self, column: Int, y: Int) -> u16 {
   if 0 <= y < side { @skin_lanes[y * columns + column] } else { 0 }
 }
 
+// Whether all of the skin is in these rows, and none is at either end of a row.
+pub fn Blocks.lie_within(self, rows: Rows) -> Bool {
+  claim if result { @lie_within_above(rows, side) }
+
+  for y in 0..side {
+    invariant @lie_within_above(rows, y)
+
+    if @at(0, y) & 1 != 0 or @at(columns - 1, y) >> (lanes - 1) != 0 { return false }
+    if not (rows.top <= y < rows.bottom) and any column in 0..columns { @at(column, y) != 0 } {
+      return false
+    }
+  }
+
+  true
+}
+
 // The first and last columns of cells that have any skin.
 pub fn Blocks.columns_of_skin(self) -> (Int, Int)? {
   var merged = [u16(0); columns]

@@ -5,7 +5,7 @@
 // - A few rows take many steps before the next few do, as tiling.stet lays out. The four tiles of a
 //   phase run on a thread each.
 // - Each tile just follows its chart, which chart.stet draws up once.
-part proofs/block, proofs/course, proofs/phase, proofs/tile
+part proofs/block, proofs/course, proofs/phase, proofs/sheet, proofs/tile
 
 import parallel
 import ./chart { Area, Chart, Leg, Pair, has_lane, lanes, row_start, shelf_size, velocity_part }
@@ -28,12 +28,20 @@ pub type Sheet {
   steps_taken: Size = 0,               // Not counting any that were skipped.
   pub readonly skin: ProofOnly<Skin>,  // The plain skin that has had the same pushes and steps.
 }
+  claim @skin.mask == @mask and @skin.rim_is_still()
+  claim lies_inside(@mask, @placement, @tiling)
+    and are_charts_of(@charts, @mask, @placement, @tiling)
+  claim @has_the_plain_skin()
 
 pub fn Sheet.at_rest(mask: Mask) -> Sheet {
   claim result.rim_is_still()
+  claim identical(result.skin, Skin.still(mask))
 
+  // Nothing is proved about the plan, so that it can be tuned freely.
   Plan { placement, tiling, .. } = Plan.best_for(mask)
   blocks = placement.blocks_of(mask)
+  if not blocks.lie_within(tiling.skin) { panic("a plan has room for all of the skin") }
+
   Sheet {
     mask,
     placement,
@@ -44,10 +52,29 @@ pub fn Sheet.at_rest(mask: Mask) -> Sheet {
   }
 }
 
-// Whether the rim, and everything outside it, is level and at rest.
+// Whether the rim, and everything outside it, is level and at rest. Cells that are far from any
+// skin aren't stored.
 pub spec fn Sheet.rim_is_still(self) -> Bool {
   every cell in 0..grid.cell_count {
-    @mask.is_skin[cell] or every part in 0..3 { @value_at(cell, part * side) == 0.0 }
+    (x, y) = @placement.position_of(cell)
+    is_stored = 0 <= x < side and @tiling.stored_rows().has(y)
+    @mask.is_skin[cell] or not is_stored or is_still_in(@cells, row_start(@tiling, y) + x)
+  }
+}
+
+// Whether each stored cell has the plain skin's pull and velocity, bit for bit.
+spec fn Sheet.has_the_plain_skin(self) -> Bool {
+  every y in @tiling.stored_rows().top..@tiling.stored_rows().bottom {
+    every x in 0..side { @has_the_plain_cell(x, y) }
+  }
+}
+
+spec fn Sheet.has_the_plain_cell(self, x: Int, y: Int) -> Bool {
+  place = row_start(@tiling, y) + x
+  if @placement.cell_at(x, y) is some(cell) and @mask.is_skin[cell] {
+    identical(motion_in(@cells, place, pull_part_after(@steps_taken)), @skin.motion_at(cell))
+  } else {
+    is_still_in(@cells, place)
   }
 }
 
@@ -60,41 +87,94 @@ spec fn lies_inside(mask: Mask, placement: Placement, tiling: Tiling) -> Bool {
   }
 }
 
-// Some cells that are far from any skin aren't stored.
-fn Sheet.value_at(self, cell: Cell, part: Int) -> F32 {
-  (x, y) = @placement.position_of(cell)
-  is_stored = 0 <= x < side and @tiling.skin.top - 2 <= y < @tiling.skin.bottom + 2
-  if is_stored { @cells[@place_of(cell) + part] } else { 0.0 }
-}
-
 // Does what Skin.push does.
 pub fn Sheet.push(edit self, cell: Cell, speed: F32, step: Step) {
   claim @mask == old @mask
-  tested claim if (old self).rim_is_still() { @rim_is_still() }
+  claim @rim_is_still()
+  claim identical(@skin, (old @skin).pushed(cell, speed, step))
 
   if not @mask.is_skin[cell] { return }
   place = @place_of(cell)
+  spec before = self
   @cells[place + velocity_part] += speed
   @cells[place + pull_part(@steps_taken)] += step.friction * speed
+  @skin = proof_only(@skin.pushed(cell, speed, step))
+
+  spec (column, row) = @placement.position_of(cell)
+  prove @placement.cell_at(column, row) == cell and @placement.has_skin(@mask, column, row)
+  prove every y in @tiling.stored_rows().top..@tiling.stored_rows().bottom {
+    every x in 0..side { @has_the_plain_cell(x, y) }
+  } by {
+    prove before.has_the_plain_cell(x, y)
+    if y < row { chart.rows_are_in_order(@tiling, y, row) }
+    if row < y { chart.rows_are_in_order(@tiling, row, y) }
+    if (x, y) != (column, row) {
+      prove is_unchanged(before.cells, @cells, row_start(@tiling, y) + x)
+        and @placement.cell_at(x, y) != cell
+    }
+  }
 }
 
 // Takes one step for each item of `heard`, and stores the pickup's velocity after that step there.
 pub fn Sheet.run(edit self, step: Step, pickup: Cell, edit heard: [F32]) {
   claim @mask == old @mask
-  tested claim if (old self).rim_is_still() { @rim_is_still() }
+  claim @rim_is_still()
+  claim identical(@skin, (old @skin).stepped(step, heard.size))
+  claim (old @skin).sounds_like(heard, step, pickup)
 
   if heard.is_empty() or not @is_at_rest() { return @advance(step, pickup, edit heard) }
 
-  // If a step starts and ends with every cell at rest, no pull has changed, so the next step will
-  // be the same. A damped drum gets there once its cells are all slower than `least_speed`.
+  // If a step changes nothing, nor will the next. A damped drum gets there once its cells are all
+  // slower than `least_speed`.
+  spec start = @skin
   @advance(step, pickup, edit heard[..1])
-  if @is_at_rest() { heard[1..].fill(0.0) } else { @advance(step, pickup, edit heard[1..]) }
+  if @is_at_rest() and @has_equal_pulls() {
+    proof {
+      step_changed_nothing(self, start, step)
+      skin.stays_as_it_is(start, step, heard.size)
+    }
+
+    heard[1..].fill(0.0)
+  } else {
+    proof skin.steps_add_up(start, step, 1, heard.size - 1)
+    @advance(step, pickup, edit heard[1..])
+  }
 }
 
 fn Sheet.is_at_rest(self) -> Bool {
+  claim if result {
+    every cell in 0..grid.cell_count { identical(@skin.velocity[cell], F32(0)) }
+  }
+
   for y in @tiling.skin.top..@tiling.skin.bottom {
+    invariant every row in @tiling.skin.top..y {
+      every x in 0..side {
+        identical(value_in(@cells, row_start(@tiling, row) + x + velocity_part), F32(0))
+      }
+    }
+
     velocities = @cells[chart.place_of(@tiling, 0, y) + velocity_part..][..side]
-    if velocities.any(velocity => velocity != 0.0) { return false }
+    if velocities.any(velocity => velocity.bits() != 0) { return false }
+    prove every x in 0..side { identical(velocities[x], F32(0)) }
+  }
+
+  prove every cell in 0..grid.cell_count { identical(@skin.velocity[cell], F32(0)) } by {
+    finds_the_cell(self, cell)
+  }
+
+  true
+}
+
+// Whether each cell's last two pulls are the same.
+fn Sheet.has_equal_pulls(self) -> Bool {
+  claim if result { @has_equal_pulls_above(@tiling.skin.bottom) }
+
+  for y in @tiling.skin.top..@tiling.skin.bottom {
+    invariant @has_equal_pulls_above(y)
+
+    row = @cells[chart.place_of(@tiling, 0, y)..]
+    if any x in 0..side { row[x].bits() != row[side + x].bits() } { return false }
+    prove every x in 0..side { identical(row[x], row[side + x]) }
   }
 
   true
@@ -102,6 +182,9 @@ fn Sheet.is_at_rest(self) -> Bool {
 
 fn Sheet.advance(edit self, step: Step, pickup: Cell, edit heard: [F32]) {
   claim @mask == old @mask
+  claim identical(@skin, (old @skin).stepped(step, heard.size))
+  claim (old @skin).sounds_like(heard, step, pickup)
+  claim if heard.size == 1 { @has_the_pulls_of(old @skin) }
 
   job = Job {
     step,
@@ -114,14 +197,49 @@ fn Sheet.advance(edit self, step: Step, pickup: Cell, edit heard: [F32]) {
     course: proof_only(@course(step)),
   }
 
+  proof {
+    finds_the_cell(self, pickup)
+    sheet_starts_its_course(self, step)
+  }
+
   job.run(@charts, @tiling, edit @cells, edit heard)
   @steps_taken += heard.size
+  @skin = proof_only(@skin.stepped(step, heard.size))
+
+  spec course = job.course
+  prove every y in @tiling.stored_rows().top..@tiling.stored_rows().bottom {
+    every x in 0..side { @has_the_plain_cell(x, y) }
+  } by {
+    prove course.holds(@cells, row_start(@tiling, y) + x, heard.size, x, y)
+    if @placement.cell_at(x, y) is some(cell) { motion_of_cell(course, heard.size, x, y, cell) }
+  }
+
+  prove every time in 0..heard.size {
+    identical(heard[time], course.start.stepped(step, time + 1).velocity[pickup])
+  } by {
+    (x, y) = @placement.position_of(pickup)
+    motion_of_cell(course, time + 1, x, y, pickup)
+  }
+
+  prove if heard.size == 1 { @has_the_pulls_of(course.start) } by {
+    prove every cell in 0..grid.cell_count { @has_the_pull_of(course.start, cell) } by {
+      (x, y) = @placement.position_of(cell)
+      motion_of_cell(course, 0, x, y, cell)
+      if @mask.is_skin[cell] {
+        prove course.has_skin(x, y)
+        prove course.holds(@cells, row_start(@tiling, y) + x, 1, x, y)
+      }
+    }
+  }
 }
 
 // Where a row's pull is after so many steps.
 fn pull_part(steps: Int) -> Int { (steps & 1) * side }
 
 fn Sheet.place_of(self, cell: Cell) -> Int {
+  claim result
+    == row_start(@tiling, @placement.position_of(cell).1) + @placement.position_of(cell).0
+
   (x, y) = @placement.position_of(cell)
   chart.place_of(@tiling, x, y)
 }

@@ -1,7 +1,6 @@
 import random
 
 import ./grid { Coordinate }
-import ./skin { Skin }
 import ./tuning { Tuning }
 
 // A skin that's moving everywhere, with rim scattered through a box that may be the whole grid.
@@ -28,6 +27,13 @@ fn sheet_of(skin: Skin) -> Sheet {
   }
 
   sheet
+}
+
+// Some cells that are far from any skin aren't stored.
+fn Sheet.value_at(self, cell: Cell, part: Int) -> F32 {
+  (x, y) = @placement.position_of(cell)
+  is_stored = 0 <= x < side and @tiling.skin.top - 2 <= y < @tiling.skin.bottom + 2
+  if is_stored { @cells[@place_of(cell) + part] } else { 0.0 }
 }
 
 fn Sheet.part(self, part: Int) -> List<F32> {
@@ -127,4 +133,16 @@ test "a push between steps does what the plain one does, on the skin or the rim,
 
   expect bits_of(sheet.part(pull_part(sheet.steps_taken))) == bits_of(skin.pull)
   expect bits_of(sheet.part(velocity_part)) == bits_of(skin.velocity)
+}
+
+test "the check of a plan refuses skin that's outside its rows, or at the end of one" {
+  (x, y) = (each(0, 1, 15, 16, side - 2, side - 1), each(4, 5, 8, 9))
+  var blocks = chart.Blocks.empty()
+  blocks.add(x, y)
+  expect blocks.lie_within(tiling.Rows { top: 5, bottom: 9 }) == (0 < x < side - 1 and 5 <= y < 9)
+}
+
+test "a plan has room for any skin, even if it's empty or in scattered pieces" (cells: List<Cell>) {
+  mask = Mask.of((x, y) => cells.has(grid.cell_at(x, y)))
+  expect Sheet.at_rest(mask).is_at_rest()
 }

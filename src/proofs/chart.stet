@@ -9,6 +9,14 @@ pub spec fn Blocks.has_skin(self, x: Int, y: Int) -> Bool {
   0 <= x < side and 0 <= y < side and has_lane(@skin_lanes[y * columns + x / lanes], x % lanes)
 }
 
+pub spec fn Blocks.lie_within_above(self, rows: Rows, bottom: Int) -> Bool {
+  every y in 0..bottom {
+    every x in 0..side {
+      if @has_skin(x, y) { 0 < x < side - 1 and rows.has(y) }
+    }
+  }
+}
+
 // Where a row starts. No tiling has a row beyond these limits.
 pub spec fn row_start(tiling: Tiling, y: Int) -> Int {
   opaque
