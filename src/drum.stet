@@ -1,4 +1,6 @@
 // Strikes a drum with a mallet, and records the skin's velocity at the pickup.
+part proofs/drum
+
 import math { pi }
 import ./fast { Sheet }
 import ./grid { Cell, Mask }
@@ -25,13 +27,24 @@ const steps_per_batch = 4096
 
 pub fn Drum.record(self, sample_count: Size, engine: Engine) -> List<F32> {
   claim result.size == sample_count
+  claim identical(result, @sound(sample_count))
 
   var head = engine.head_at_rest(@layout.mask), samples = List<F32>()
   while samples.size < sample_count {
+    invariant samples.size <= sample_count and @has_played(head, samples.size)
+    invariant every at in 0..samples.size { identical(samples[at], @score().sample(at)) }
+
     samples.append(@next_batch(edit head, samples.size, sample_count))
   }
 
   samples
+}
+
+pub proof fn engines_give_the_same_samples(drum: Drum, sample_count: Size) {
+  claim if drum.record(sample_count, :vector) returns fast
+      and drum.record(sample_count, :plain) returns plain {
+    identical(fast, plain)
+  }
 }
 
 // Records the same samples in much less memory.
@@ -49,34 +62,69 @@ pub fn Drum.record_on_tape(self, sample_count: Size, engine: Engine) -> Tape {
 fn Drum.next_batch(self, edit head: Head, done: Size, sample_count: Size) -> List<F32> {
   require done < sample_count
   claim 0 < result.size <= sample_count - done
-  claim if (old head).plain_rim_is_still() { head.plain_rim_is_still() }
+  claim if (old head).rim_is_still() { head.rim_is_still() }
+  claim if @has_played(old head, done) {
+    @has_played(head, done + result.size)
+      and every at in 0..result.size { identical(result[at], @score().sample(done + at)) }
+  }
 
+  spec (score, is_in_step) = (@score(), @has_played(head, done))
   steps_per_sample = @tuning.steps_per_sample()
   count = min(steps_per_batch / steps_per_sample, sample_count - done)
   var heard = List.filled(count * steps_per_sample, F32(0))
   @play(edit head, done * steps_per_sample, edit heard)
 
-  List.filled_by(count, sample => {
+  samples = List.filled_by(count, sample => {
     heard[sample * steps_per_sample..][..steps_per_sample].sum() / F32(steps_per_sample)
   })
+
+  prove if is_in_step {
+    every at in 0..count { identical(samples[at], score.sample(done + at)) }
+  } by {
+    prove every at in 0..count { identical(samples[at], score.sample(done + at)) } by {
+      sample_is_in_batch(score, head.skin(), heard, done, count, at)
+    }
+  }
+
+  samples
 }
 
 // Takes a step for each item of `heard`. While the mallet touches the skin, it pushes before each.
 fn Drum.play(self, edit head: Head, steps_taken: Size, edit heard: [F32]) {
-  claim if (old head).plain_rim_is_still() { head.plain_rim_is_still() }
+  spec score = @score()
+  spec is_in_step = identical((old head).skin(), score.skin_after(steps_taken))
+  claim if (old head).rim_is_still() { head.rim_is_still() }
+  claim if is_in_step { score.has_run(head.skin(), heard, steps_taken) }
 
   step = @tuning.step()
-  contact_steps = @mallet.contact.micros() * sample_rate / 1_000_000 * @tuning.steps_per_sample()
+  contact_steps = @contact_steps()
   pushes = (contact_steps - steps_taken).clamp(0, heard.size)
   patch = if pushes > 0 { @patch() } else { [] }
   for time in 0..pushes {
-    force = bump(2.0 * (F64(steps_taken + time) + 0.5) / F64(contact_steps) - 1.0)
-    for (cell, share) in patch { head.push(cell, F32(force * share), step) }
+    invariant if is_in_step { score.has_run(head.skin(), heard[..time], steps_taken) }
+
+    force = force_at(F64(steps_taken + time), F64(contact_steps))
+    head.press(patch, force, step)
     head.run(step, @layout.pickup, edit heard[time..time + 1])
+    proof mallet_presses(score, steps_taken + time)
+    prove if is_in_step {
+      identical(head.skin(), score.skin_after(steps_taken + time + 1))
+    }
+  }
+
+  proof if pushes < heard.size {
+    rings_freely(score, steps_taken + pushes, heard.size - pushes)
   }
 
   head.run(step, @layout.pickup, edit heard[pushes..])
 }
+
+fn Drum.contact_steps(self) -> Int {
+  @mallet.contact.micros() * sample_rate / 1_000_000 * @tuning.steps_per_sample()
+}
+
+// The mallet's force in the middle of a step.
+fn force_at(time: F64, contact_steps: F64) -> F64 { bump(2.0 * (time + 0.5) / contact_steps - 1.0) }
 
 // The cells under the mallet, each with its share of the force at the center.
 fn Drum.patch(self) -> List<(Cell, F64)> {
@@ -99,7 +147,8 @@ fn bump(x: F64) -> F64 { 0.5 + 0.5 * (pi * x).cos() }
 type Head = vector(Sheet) | plain(Skin)
 
 fn Engine.head_at_rest(self, mask: Mask) -> Head {
-  claim result.plain_rim_is_still()
+  claim result.rim_is_still()
+  claim identical(result.skin(), Skin.still(mask))
 
   match self {
     :vector => :vector(Sheet.at_rest(mask))
@@ -107,16 +156,35 @@ fn Engine.head_at_rest(self, mask: Mask) -> Head {
   }
 }
 
-// A Sheet's rim is covered by its own claims.
-spec fn Head.plain_rim_is_still(self) -> Bool {
+spec fn Head.skin(self) -> Skin {
   match self {
-    :vector(_) => true
+    :vector(sheet) => sheet.skin
+    :plain(skin) => skin
+  }
+}
+
+spec fn Head.rim_is_still(self) -> Bool {
+  match self {
+    :vector(sheet) => sheet.rim_is_still()
     :plain(skin) => skin.rim_is_still()
   }
 }
 
+// Pushes each cell of a patch with its share of a force.
+fn Head.press(edit self, patch: [(Cell, F64)], force: F64, step: Step) {
+  claim if (old self).rim_is_still() { @rim_is_still() }
+  claim identical(@skin(), pressed((old self).skin(), patch, force, step))
+
+  for index, (cell, share) in patch {
+    invariant identical(@skin(), pressed((old self).skin(), patch[..index], force, step))
+
+    @push(cell, F32(force * share), step)
+  }
+}
+
 fn Head.push(edit self, cell: Cell, speed: F32, step: Step) {
-  claim if (old self).plain_rim_is_still() { @plain_rim_is_still() }
+  claim if (old self).rim_is_still() { @rim_is_still() }
+  claim identical(@skin(), (old self).skin().pushed(cell, speed, step))
 
   match edit self {
     :vector(sheet) => sheet.push(cell, speed, step)
@@ -125,7 +193,9 @@ fn Head.push(edit self, cell: Cell, speed: F32, step: Step) {
 }
 
 fn Head.run(edit self, step: Step, pickup: Cell, edit heard: [F32]) {
-  claim if (old self).plain_rim_is_still() { @plain_rim_is_still() }
+  claim if (old self).rim_is_still() { @rim_is_still() }
+  claim identical(@skin(), (old self).skin().stepped(step, heard.size))
+  claim (old self).skin().sounds_like(heard, step, pickup)
 
   match edit self {
     :vector(sheet) => sheet.run(step, pickup, edit heard)
