@@ -3,6 +3,7 @@
 // A sample's level in the file depends on the loudest sample of all. But a drum is loudest soon
 // after it's struck, so once it has clearly faded, the tape takes the peak so far to be final, and
 // from then on keeps only packed levels. If a louder sample does come, the sound is played again.
+import ./packed { Packed }
 import ./wav
 
 // A sound has clearly faded when it has stayed below half of its peak for this many samples.
@@ -53,45 +54,4 @@ fn Tape.add(edit self, batch: [F32], quiet_enough: Size) {
     :packed(batches) => batches.push(Packed.of(batch, peak))
     :spoiled => {}
   }
-}
-
-// Levels, as the first one, the slope that leads from it, and each bend in that slope. A drum's hum
-// is smooth, so its bends are small. Less `least_bend`, they fit in `width` bits.
-data Packed { count: Size, level: Int, slope: Int, least_bend: Int, width: Width, bits: List<u8> }
-
-// Two bends differ by at most eight times the highest level.
-type Width = Int where 0 <= it <= 18
-
-fn Packed.of(samples: [F32], peak: F32) -> Packed {
-  levels = samples.map(sample => i32(wav.level_of(sample, peak)))
-  bends =
-    List.filled_by(max(levels.size - 2, 0), at => levels[at + 2] - 2 * levels[at + 1] + levels[at])
-
-  (least_bend, most_bend) = (bends.min() else 0, bends.max() else 0)
-  width: Width = u32(most_bend - least_bend).bit_width()
-
-  // Each bend is written along with the bits before it in its first byte.
-  var bits = List.filled(levels.size * width / 8 + 4, u8(0)), pending = u32(0)
-  for index, bend in bends {
-    (at, used) = (index * width / 8, index * width % 8)
-    pending |= u32(bend - least_bend) << used
-    bits.store_le32(at, pending)
-    pending >>= (used + width) / 8 * 8
-  }
-
-  level = levels.first() else 0
-  slope = (levels.get(1) else level) - level
-  Packed { count: levels.size, level, slope, least_bend, width, bits }
-}
-
-fn Packed.file_bytes(self) -> List<u8> {
-  var bytes = List.filled(@count * wav.bytes_per_sample, u8(0)), level = @level, slope = @slope
-  for index in 0..@count {
-    bytes.store_le16(index * wav.bytes_per_sample, u16.wrap(level))
-    (at, used) = (index * @width / 8, index * @width % 8)
-    level += slope
-    slope += @least_bend + Int((@bits.load_le32(at) >> used) & ((u32(1) << @width) - 1))
-  }
-
-  bytes
 }
