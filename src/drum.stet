@@ -8,6 +8,7 @@ import ./layout { Layout }
 import ./skin { Skin }
 import ./tape { Tape }
 import ./tuning { Step, Tuning, sample_rate }
+import ./wav
 
 // A mallet presses on a round patch, with a force that swells and dies away. A softer one is wider
 // and stays longer, and so stirs fewer overtones. The radius is in meters.
@@ -49,14 +50,47 @@ pub proof fn engines_give_the_same_samples(drum: Drum, sample_count: Size) {
 
 // Records the same samples in much less memory.
 pub fn Drum.record_on_tape(self, sample_count: Size, engine: Engine) -> Tape {
-  Tape.of(add => {
-    var head = engine.head_at_rest(@layout.mask), done: Size = 0
-    while done < sample_count {
-      batch = @next_batch(edit head, done, sample_count)
-      add(batch)
-      done += batch.size
+  claim result.sample_count == sample_count
+  claim result.is_finished() and identical(result.samples, @sound(sample_count))
+
+  first = @play_onto(Tape.blank(), sample_count, engine)
+  if not first.is_spoiled() { return first }
+
+  second = @play_onto(first.rewound(), sample_count, engine)
+  proof tape.second_take_is_finished(second)
+  second
+}
+
+fn Drum.play_onto(self, take blank: Tape, sample_count: Size, engine: Engine) -> Tape {
+  proved require blank.samples.size == 0
+  claim identical(result.samples, @sound(sample_count))
+    and identical(result.first_peak, blank.first_peak)
+
+  spec first_peak = blank.first_peak
+  var head = engine.head_at_rest(@layout.mask), recording = blank
+  while recording.sample_count < sample_count {
+    invariant recording.sample_count <= sample_count and @has_played(head, recording.sample_count)
+    invariant every at in 0..recording.sample_count {
+      identical(recording.samples[at], @score().sample(at))
     }
-  })
+
+    invariant identical(recording.first_peak, first_peak)
+
+    recording.add(@next_batch(edit head, recording.sample_count, sample_count))
+  }
+
+  recording
+}
+
+// The two ways that main writes a sound.
+pub proof fn tape_has_the_plain_file(drum: Drum, sample_count: Size) {
+  claim if drum.record_on_tape(sample_count, :vector) returns recording
+      and recording.file() returns file
+      and drum.record(sample_count, :plain) returns samples
+      and sample_count <= wav.max_samples
+      and wav.encode(samples) returns plain_file {
+    file == plain_file
+  }
 }
 
 fn Drum.next_batch(self, edit head: Head, done: Size, sample_count: Size) -> List<F32> {

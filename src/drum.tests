@@ -1,5 +1,3 @@
-import ./wav
-
 // A small square of skin, which is quick to simulate.
 fn small_drum(tuning: Tuning, mallet: Mallet) -> Drum {
   mask = Mask.of((x, y) => x < 15 and y < 15)
@@ -34,8 +32,7 @@ test "a shorter recording is the start of a longer one" {
 
 test "a tape has the same sound as a list of samples" {
   drum = small_drum(Tuning { ..usual, tension: 5000.0, damping: 30.0 }, :hard)
-  var file = List<u8>()
-  drum.record_on_tape(steps_per_batch + 20, :vector).write(bytes => file.extend(bytes))
+  file = drum.record_on_tape(steps_per_batch + 20, :vector).file()
   expect file == wav.encode(drum.record(steps_per_batch + 20, :vector))
 }
 

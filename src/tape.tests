@@ -2,15 +2,16 @@ type Sample = F32 where it.is_finite()
 
 // Checks the file against the plain encoder's, and returns how often the sound had to be played.
 fn expect_same_as_plain(batches: [List<F32>], quiet_enough: Size) -> Int {
-  var plays = 0, file = List<u8>()
-  tape = Tape.of(add => {
-    plays += 1
-    for batch in batches { add(batch) }
-  }, quiet_enough)
+  var tape = Tape.blank()
+  for batch in batches { tape.add(batch, quiet_enough) }
+  is_spoiled = tape.is_spoiled()
+  if is_spoiled {
+    tape = tape.rewound()
+    for batch in batches { tape.add(batch, quiet_enough) }
+  }
 
-  tape.write(bytes => file.extend(bytes))
-  expect file == wav.encode(batches.flatten())
-  plays
+  expect tape.file() == wav.encode(batches.flatten())
+  if is_spoiled { 2 } else { 1 }
 }
 
 test "any sound gives the plain encoder's file" (batches: List<List<Sample>>, quiet_enough: u8) {

@@ -8,7 +8,7 @@ pub const bytes_per_sample = 2
 const peak_level = 29_204
 
 // The header's sizes have 32 bits.
-const max_samples = (Int(u32.max_value()) - header_size) / bytes_per_sample
+pub const max_samples = (Int(u32.max_value()) - header_size) / bytes_per_sample
 
 pub fn encode(samples: [F32]) -> List<u8> {
   require samples.size <= max_samples
