@@ -45,6 +45,15 @@ table Exit    | code: u8 {
 
 type Failure { exit: Exit, message: Text }
 
+// The sound is all that's ever written, and only where `would_overwrite` has just said no.
+claim never uses files except [files.read, save_sound]
+
+claim before save_sound(_, _, _, out) {
+  if out is some(path) {
+    last would_overwrite(_, asked) returned false and asked == path
+  }
+}
+
 fn main() -> u8 {
   command = cli.read<Command>("drum") catch e { return cli.report(e) }
   run(command) catch failure {
