@@ -140,9 +140,6 @@ pub fn Chart.of(tile: Tile, tiling: Tiling, blocks: Blocks) -> Chart {
   spec area = Area { tile, tiling, blocks }
   var pairs = List<Pair>(), pairs_before = List.filled(bottom - top, 0)
   for first in 1..3 {
-    invariant area.is_listed(pairs, rank_base(first))
-      and area.is_indexed(pairs, pairs_before, rank_base(first))
-
     proof half_starts_at_its_first_row(area, pairs, pairs_before, first)
     for row in first..starts.size by 2 {
       invariant area.is_listed(pairs, rank(row, 0))

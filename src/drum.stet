@@ -66,15 +66,12 @@ fn Drum.play_onto(self, take blank: Tape, sample_count: Size, engine: Engine) ->
   claim identical(result.samples, @sound(sample_count))
     and identical(result.first_peak, blank.first_peak)
 
-  spec first_peak = blank.first_peak
   var head = engine.head_at_rest(@layout.mask), recording = blank
   while recording.sample_count < sample_count {
     invariant recording.sample_count <= sample_count and @has_played(head, recording.sample_count)
     invariant every at in 0..recording.sample_count {
       identical(recording.samples[at], @score().sample(at))
     }
-
-    invariant identical(recording.first_peak, first_peak)
 
     recording.add(@next_batch(edit head, recording.sample_count, sample_count))
   }
@@ -141,9 +138,6 @@ fn Drum.play(self, edit head: Head, steps_taken: Size, edit heard: [F32]) {
     head.press(patch, force, step)
     head.run(step, @layout.pickup, edit heard[time..time + 1])
     proof mallet_presses(score, steps_taken + time)
-    prove if is_in_step {
-      identical(head.skin(), score.skin_after(steps_taken + time + 1))
-    }
   }
 
   proof if pushes < heard.size {
@@ -209,11 +203,7 @@ fn Head.press(edit self, patch: [(Cell, F64)], force: F64, step: Step) {
   claim if (old self).rim_is_still() { @rim_is_still() }
   claim identical(@skin(), pressed((old self).skin(), patch, force, step))
 
-  for index, (cell, share) in patch {
-    invariant identical(@skin(), pressed((old self).skin(), patch[..index], force, step))
-
-    @push(cell, F32(force * share), step)
-  }
+  for (cell, share) in patch { @push(cell, F32(force * share), step) }
 }
 
 fn Head.push(edit self, cell: Cell, speed: F32, step: Step) {

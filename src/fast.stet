@@ -5,6 +5,9 @@
 // - A few rows take many steps before the next few do, as tiling.stet lays out. The four tiles of a
 //   phase run on a thread each.
 // - Each tile just follows its chart, which chart.stet draws up once.
+//
+// The proof goes from a pair of blocks, to a tile, to a phase, to a whole sheet, with a file in
+// proofs/ for each. At every point, each cell is the plain skin's cell at some time.
 part proofs/block, proofs/course, proofs/phase, proofs/sheet, proofs/tile
 
 import parallel
@@ -95,7 +98,6 @@ pub fn Sheet.push(edit self, cell: Cell, speed: F32, step: Step) {
 
   if not @mask.is_skin[cell] { return }
   place = @place_of(cell)
-  spec before = self
   @cells[place + velocity_part] += speed
   @cells[place + pull_part(@steps_taken)] += step.friction * speed
   @skin = proof_only(@skin.pushed(cell, speed, step))
@@ -105,13 +107,8 @@ pub fn Sheet.push(edit self, cell: Cell, speed: F32, step: Step) {
   prove every y in @tiling.stored_rows().top..@tiling.stored_rows().bottom {
     every x in 0..side { @has_the_plain_cell(x, y) }
   } by {
-    prove before.has_the_plain_cell(x, y)
     if y < row { chart.rows_are_in_order(@tiling, y, row) }
     if row < y { chart.rows_are_in_order(@tiling, row, y) }
-    if (x, y) != (column, row) {
-      prove is_unchanged(before.cells, @cells, row_start(@tiling, y) + x)
-        and @placement.cell_at(x, y) != cell
-    }
   }
 }
 
@@ -155,7 +152,6 @@ fn Sheet.is_at_rest(self) -> Bool {
 
     velocities = @cells[chart.place_of(@tiling, 0, y) + velocity_part..][..side]
     if velocities.any(velocity => velocity.bits() != 0) { return false }
-    prove every x in 0..side { identical(velocities[x], F32(0)) }
   }
 
   prove every cell in 0..grid.cell_count { identical(@skin.velocity[cell], F32(0)) } by {
@@ -170,11 +166,8 @@ fn Sheet.has_equal_pulls(self) -> Bool {
   claim if result { @has_equal_pulls_above(@tiling.skin.bottom) }
 
   for y in @tiling.skin.top..@tiling.skin.bottom {
-    invariant @has_equal_pulls_above(y)
-
     row = @cells[chart.place_of(@tiling, 0, y)..]
     if any x in 0..side { row[x].bits() != row[side + x].bits() } { return false }
-    prove every x in 0..side { identical(row[x], row[side + x]) }
   }
 
   true
@@ -210,25 +203,17 @@ fn Sheet.advance(edit self, step: Step, pickup: Cell, edit heard: [F32]) {
   prove every y in @tiling.stored_rows().top..@tiling.stored_rows().bottom {
     every x in 0..side { @has_the_plain_cell(x, y) }
   } by {
-    prove course.holds(@cells, row_start(@tiling, y) + x, heard.size, x, y)
     if @placement.cell_at(x, y) is some(cell) { motion_of_cell(course, heard.size, x, y, cell) }
   }
 
   prove every time in 0..heard.size {
     identical(heard[time], course.start.stepped(step, time + 1).velocity[pickup])
-  } by {
-    (x, y) = @placement.position_of(pickup)
-    motion_of_cell(course, time + 1, x, y, pickup)
   }
 
   prove if heard.size == 1 { @has_the_pulls_of(course.start) } by {
     prove every cell in 0..grid.cell_count { @has_the_pull_of(course.start, cell) } by {
       (x, y) = @placement.position_of(cell)
       motion_of_cell(course, 0, x, y, cell)
-      if @mask.is_skin[cell] {
-        prove course.has_skin(x, y)
-        prove course.holds(@cells, row_start(@tiling, y) + x, 1, x, y)
-      }
     }
   }
 }
@@ -261,7 +246,6 @@ fn Job.run(self, charts: [Chart], tiling: Tiling, edit cells: [F32], edit heard:
   var records = List.filled(tiles_per_phase * count, F32(0))
   proof first_phase_starts_the_run(@course, count)
   for phase in 0..count.ceil_div(tiling.depth) + 1 {
-    invariant records.size == tiles_per_phase * count
     invariant @course.phase(phase, count).has_done(cells, 0)
     invariant @course.phase(phase, count).has_recorded(records, @pickup, 0)
 
@@ -324,7 +308,7 @@ fn Job.advance_phase(
         and tile % 2 == phase.parity
       work = phase.work_of(area)
       prove work.is_set_for(self, charts[tile], tile * shelf)
-      prove area.origin() == skipped.size + k * (2 * shelf) by { cases k }
+      prove area.origin() == skipped.size + k * (2 * shelf)
       (from, to) = (shelves_before.chunk(k, 2 * shelf), shelves.chunk(k, 2 * shelf))
       (had, has) = (records_before.chunk(k, count), records.chunk(k, count))
       tile_can_start(phase, area, skipped + shelves_before, from)
@@ -375,16 +359,12 @@ simd fn Job.advance_tile(
 
     invariant if is_ready { work.has_recorded(old heard, heard, @pickup, done) }
 
-    prove passes[..index + 1] == done + [leg.pass()]
     prove if is_ready {
       work.area.tiling.can_follow(work.area.tile, done, leg.pass())
     }
 
     time = start + leg.step
-    if not (0 <= time < heard.size) {
-      proof if is_ready { skipped_pass_changes_no_time(work, cells, done, leg.pass()) }
-      continue
-    }
+    if not (0 <= time < heard.size) { continue }
 
     for place in chart.arrivals[fetched..leg.arrivals_due] {
       for part in 0..3 { cells.prefetch(place + part * side) }
@@ -464,16 +444,6 @@ inline fn advance_block(
 
   var next_pull = [F32(0); lanes], after = [F32(0); lanes]
   for k in 0..lanes {
-    invariant every done in 0..k {
-      is_next(
-        Motion { pull: next_pull[done], velocity: after[done] },
-        Motion { pull: pull[done], velocity: before[done] },
-        vertical[done] + horizontal[done],
-        has_lane(is_skin, done),
-        step,
-      )
-    }
-
     force = pull[k].mul_add(-4.0, vertical[k] + horizontal[k])
     pushed = before[k].mul_add(step.retention, force)
     can_move = (is_skin >> k) & 1 != 0

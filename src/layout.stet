@@ -55,8 +55,6 @@ pub proof fn no_way_out(outline: Outline, area: [Bool], walk: [Cell]) {
   require every at in 1..walk.size { (walk[at] - walk[at - 1]).abs() is 1 | grid.side }
   require every cell in walk { not outline.is_line[cell] }
   claim every cell in walk { area[cell] and not grid.is_on_border(cell) }
-
-  prove every at in 0..walk.size { area[walk[at]] }
 }
 
 // The skin is the enclosed area that's struck. With no strike point, it's the largest one.
@@ -127,13 +125,10 @@ fn flood(outline: Outline, start: Cell, edit is_reached: [Bool]) -> List<StoredC
   var area: List<StoredCell> = [u16(start)], next = 0
   is_reached[start] = true
   while area.get(next) is some(cell) {
-    invariant 0 <= next <= area.size
     invariant every done in area[..next] { are_seen(neighbors_of(done), outline, is_reached) }
 
     next += 1
     for index, neighbor in neighbors_of(cell) {
-      invariant next <= area.size and area[next - 1] == cell
-      invariant every done in area[..next - 1] { are_seen(neighbors_of(done), outline, is_reached) }
       invariant are_seen(neighbors_of(cell)[..index], outline, is_reached)
 
       if outline.is_line[neighbor] or is_reached[neighbor] { continue }

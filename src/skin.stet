@@ -44,7 +44,6 @@ pub fn Skin.run(edit self, step: Step, pickup: Cell, edit heard: [F32]) {
 
   for time, edit velocity in heard {
     invariant identical(self, (old self).stepped(step, time))
-    invariant (old self).sounds_like(heard[..time], step, pickup)
 
     @advance(step)
     velocity = @velocity[pickup]

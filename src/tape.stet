@@ -44,7 +44,6 @@ pub fn Tape.is_spoiled(self) -> Bool { @state is :spoiled }
 pub fn Tape.rewound(self) -> Tape {
   claim result.samples.size == 0 and identical(result.first_peak, loudest(@first_peak, @samples))
 
-  proof loudest_is_a_peak(@first_peak, @samples)
   Tape { peak: @peak, state: :packed([]), first_peak: proof_only(@peak) }
 }
 
@@ -57,7 +56,6 @@ pub proof fn second_take_is_finished(tape: Tape) {
   require identical(tape.first_peak, loudest(0.0, tape.samples))
   claim tape.is_finished()
 
-  loudest_is_a_peak(0.0, tape.samples)
   loudest_of_two(tape.first_peak, [], tape.samples)
 }
 
@@ -69,8 +67,6 @@ pub fn Tape.add(edit self, batch: [F32], quiet_enough: Size = quiet_samples) {
   proof {
     loudest_of_two(@first_peak, @samples, batch)
     loudest_is_a_peak(@first_peak, @samples)
-    loudest_is_a_peak(0.0, batch)
-    peak_never_returns(@first_peak, @peak, batch_peak)
   }
 
   if peak.bits() != @peak.bits() and @state is :packed(_) { @state = :spoiled }

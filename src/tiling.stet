@@ -115,9 +115,6 @@ pub fn Tiling.passes(self, tile: Tile) -> List<Pass> {
   var passes = List<Pass>(), start = 0
   while start < @depth {
     invariant start >= 0 and @is_in_order(tile, passes)
-    invariant every y in @skin.top..@skin.bottom {
-      @step_after(tile, passes, y) == @step_after_slices(tile, start, y)
-    }
 
     end = start + if start == 0 { first_slice_width } else { slice_width }
     for step in 0..2 * @depth {
@@ -127,10 +124,7 @@ pub fn Tiling.passes(self, tile: Tile) -> List<Pass> {
       }
 
       rows = @rows_in_slice(tile, start, end, step)
-      if rows.top < rows.bottom {
-        proof extends_in_order(self, tile, passes, Pass { step, rows })
-        passes.push(Pass { step, rows })
-      }
+      if rows.top < rows.bottom { passes.push(Pass { step, rows }) }
     }
 
     start = end

@@ -51,11 +51,7 @@ pub fn peak_of(samples: [F32]) -> F32 {
   claim identical(result, loudest(0.0, samples))
 
   var peak = F32(0)
-  for index, sample in samples {
-    invariant identical(peak, loudest(0.0, samples[..index]))
-
-    peak = max(peak, sample.abs())
-  }
+  for sample in samples { peak = max(peak, sample.abs()) }
 
   peak
 }

@@ -80,7 +80,6 @@ proof fn pair_rows_are_apart(area: Area, pair: Pair) {
   require area.is_right(pair)
   claim pair.lower > pair.upper + 3 * side
 
-  unfold area.is_right(pair)
   rows_are_apart(area, pair.y, pair.y + 1)
 }
 
@@ -112,9 +111,6 @@ proof fn lane_advances(
 
   unfold area.is_right(pair)
   rows_are_apart(area, pair.y, pair.y + 1)
-  lane = x - pair.x
-  prove has_lane(if y == pair.y { pair.upper_skin } else { pair.lower_skin }, lane)
-    == area.blocks.has_skin(x, y)
 }
 
 proof fn other_cell_stays(
@@ -131,7 +127,6 @@ proof fn other_cell_stays(
   require pair_has_advanced(before, after, pair, source, step), area.rows().has(y), 0 <= x < side
   claim is_unchanged(before, after, area.place_of(x, y))
 
-  unfold area.is_right(pair)
   rows_are_apart(area, pair.y, y)
   rows_are_apart(area, pair.y + 1, y)
 }

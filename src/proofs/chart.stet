@@ -26,17 +26,13 @@ pub spec fn row_start(tiling: Tiling, y: Int) -> Int {
 pub proof fn rows_are_in_order(tiling: Tiling, upper: Int, lower: Int) {
   require -1000 <= upper < lower <= 2000
   claim row_start(tiling, lower) > row_start(tiling, upper) + 3 * side
-
-  slots_are_in_order(tiling, upper, lower)
 }
 
 pub proof fn row_is_on_own_shelves(tiling: Tiling, tile: Tile, y: Int) {
   require tiling.rows_used(tile).has(y)
   claim tile * shelf_size(tiling)
-      <= row_start(tiling, y)
-      <= (tile + 2) * shelf_size(tiling) - 3 * side by {
-    cases tile
-  }
+    <= row_start(tiling, y)
+    <= (tile + 2) * shelf_size(tiling) - 3 * side
 
   slot_is_on_own_shelves(tiling, tile, y)
 }

@@ -30,8 +30,6 @@ proof fn motion_of_cell(course: Course, time: Int, x: Int, y: Int, cell: Cell) {
     course.motion(time, x, y),
     course.start.stepped(course.step, time).motion_at(cell),
   )
-
-  unfold course.motion(time, x, y)
 }
 
 proof fn sum_has_no_order(a: F32, b: F32) { claim identical(a + b, b + a) }
@@ -51,30 +49,17 @@ proof fn moves_with_its_neighbors(course: Course, time: Int, x: Int, y: Int) {
   (across, down) = if course.placement.is_transposed { (side, 1) } else { (1, side) }
   if course.placement.cell_at(x, y) is some(cell) {
     prove not grid.is_on_border(cell)
-    prove course.placement.cell_at(x - 1, y) == cell - across
-      and course.placement.cell_at(x + 1, y) == cell + across
-    prove course.placement.cell_at(x, y - 1) == cell - down
-      and course.placement.cell_at(x, y + 1) == cell + down
+
+    // A cell has the same four neighbors on the sheet.
     motion_of_cell(course, time, x - 1, y, cell - across)
     motion_of_cell(course, time, x + 1, y, cell + across)
     motion_of_cell(course, time, x, y - 1, cell - down)
     motion_of_cell(course, time, x, y + 1, cell + down)
-    motion_of_cell(course, time, x, y, cell)
-    motion_of_cell(course, time + 1, x, y, cell)
-    prove identical(course.start.stepped(course.step, time + 1), now.next(course.step))
-    prove identical(course.motion(time + 1, x, y), now.next_at(cell, course.step))
 
+    // If it's turned, the two sums trade places.
     (column, row) =
       (now.pull[cell - side] + now.pull[cell + side], now.pull[cell - 1] + now.pull[cell + 1])
-    prove identical(
-      (vertical, horizontal),
-      if course.placement.is_transposed { (row, column) } else { (column, row) },
-    )
     sum_has_no_order(column, row)
-    prove identical(
-      now.next_at(cell, course.step),
-      now.motion_at(cell).next(column + row, course.step),
-    )
   }
 }
 

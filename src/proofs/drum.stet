@@ -94,6 +94,4 @@ proof fn sample_is_in_batch(
     score.has_run(skin, heard, done * steps)
 
   claim identical(heard[at * steps..][..steps].sum() / F32(steps), score.sample(done + at))
-
-  prove identical(heard[at * steps..][..steps], score.heard_in_sample(done + at))
 }

@@ -66,12 +66,9 @@ proof fn writes_a_field(
 
   (a, b, c, d) =
     (byte_at(after, at), byte_at(after, at + 1), byte_at(after, at + 2), byte_at(after, at + 3))
-  prove word_of(a, b, c, d) == word
-  prove pending < 1 << used by { cases used }
   word_has_both(pending, value, used, width)
   rest_is_in_a_byte(a, b, c, d, used + width)
   next = end / 8
-  prove next == at + (used + width) / 8 and end % 8 == (used + width) % 8
   low_field_is_in_a_byte(
     byte_at(after, next),
     byte_at(after, next + 1),
@@ -94,7 +91,7 @@ proof fn rest_is_in_a_byte(a: u8, b: u8, c: u8, d: u8, end: Int) {
   require 0 <= end <= 25, word_of(a, b, c, d) >> end == 0
 
   spec byte = if end < 8 { a } else if end < 16 { b } else if end < 24 { c } else { d }
-  claim word_of(a, b, c, d) >> (end / 8 * 8) == field_of(u32(byte), 0, end % 8) by { cases end }
+  claim word_of(a, b, c, d) >> (end / 8 * 8) == field_of(u32(byte), 0, end % 8)
 }
 
 proof fn low_field_is_in_a_byte(a: u8, b: u8, c: u8, d: u8, width: Int) {

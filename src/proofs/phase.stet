@@ -102,7 +102,6 @@ proof fn shelves_have_the_row(area: Area, cells: [F32], shelves: [F32], x: Int, 
   }
 
   chart.row_is_on_own_shelves(area.tiling, area.tile, y)
-  prove 0 <= area.place_of(x, y) < shelves.size - 2 * side
 }
 
 proof fn tile_can_start(phase: Phase, area: Area, cells: [F32], shelves: [F32]) {
@@ -116,7 +115,6 @@ proof fn tile_can_start(phase: Phase, area: Area, cells: [F32], shelves: [F32]) 
     every x in 0..side { work.holds(shelves, work.time_after([], y), x, y) }
   } by {
     prove area.tiling.stored_rows().has(y) by { cases area.tile }
-    tiling.tile_moves_only_its_own_rows(area.tiling, area.tile, y)
     shelves_have_the_row(area, cells, shelves, x, y)
     prove work.time_after([], y) == phase.time_of(area.tile / 2, y)
   }
@@ -202,15 +200,10 @@ proof fn tile_adds_to_the_records(
   require own.size == phase.count, is_same_outside(before, after, k * phase.count, own.size)
   require phase.has_recorded(before, pickup, k), work.has_recorded(own_before, own, pickup, passes)
 
-  claim phase.has_recorded(after, pickup, k + 1) by { cases k }
+  claim phase.has_recorded(after, pickup, k + 1)
 
   if pickup is some((row, _)) {
     tiling.tile_moves_only_its_own_rows(area.tiling, area.tile, row)
-    prove work.time_after([], row) <= work.time_after(passes, row)
-    prove (work.time_after([], row), work.time_after(passes, row))
-        == (phase.time_of(k, row), phase.time_of(k + 1, row))
-      or (work.time_after([], row) == work.time_after(passes, row)
-        and phase.time_of(k, row) == phase.time_of(k + 1, row))
   }
 }
 
@@ -222,24 +215,18 @@ proof fn phases_follow_on(course: Course, number: Int, count: Int) {
   require number >= 0, count >= 0
 
   spec (this, next) = (course.phase(number, count), course.phase(number + 1, count))
-  claim every y in -1000..2000 { this.time_of(tiles_per_phase, y) == next.time_of(0, y) } by {
-    tiling.phases_interlock(course.tiling, number % 2, y)
-  }
+  claim every y in -1000..2000 { this.time_of(tiles_per_phase, y) == next.time_of(0, y) }
 }
 
 proof fn first_phase_starts_the_run(course: Course, count: Int) {
-  claim every y in -1000..2000 { course.phase(0, count).time_of(0, y) == 0 } by {
-    tiling.phases_interlock(course.tiling, 0, y)
-  }
+  claim every y in -1000..2000 { course.phase(0, count).time_of(0, y) == 0 }
 }
 
 proof fn last_phase_ends_the_run(course: Course, count: Int) {
   require count >= 0
 
   spec phases = count.ceil_div(course.tiling.depth) + 1
-  claim every y in -1000..2000 { course.phase(phases, count).time_of(0, y) == count } by {
-    tiling.phases_interlock(course.tiling, phases % 2, y)
-  }
+  claim every y in -1000..2000 { course.phase(phases, count).time_of(0, y) == count }
 }
 
 // Adding the zeros of the other threads changes no bit, since a step never leaves a velocity of -0.
@@ -248,8 +235,5 @@ proof fn records_add_up(course: Course, pickup: (Int, Int), time: Int, four: (F3
   require is_in_one(four, course.heard_at(pickup, time))
   claim identical(0.0 + four.0 + four.1 + four.2 + four.3, course.heard_at(pickup, time))
 
-  heard = course.heard_at(pickup, time)
   moves_with_its_neighbors(course, time, pickup.1 - row_start(course.tiling, pickup.0), pickup.0)
-  prove identical(heard, F32(0)) or heard.abs() > least_speed
-  prove identical(heard + 0.0, heard) and identical(0.0 + heard, heard)
 }

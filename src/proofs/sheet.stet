@@ -7,22 +7,10 @@ proof fn finds_the_cell(sheet: Sheet, cell: Cell) {
   claim if sheet.mask.is_skin[cell] {
     0 < x < side - 1 and sheet.tiling.skin.has(y) and sheet.has_the_plain_cell(x, y)
   }
-
-  prove if sheet.mask.is_skin[cell] { sheet.placement.has_skin(sheet.mask, x, y) }
 }
 
 proof fn sheet_starts_its_course(sheet: Sheet, step: Step) {
   claim sheet.course(step).is_held_in(sheet.cells, 0)
-
-  (course, rows) = (sheet.course(step), sheet.tiling.stored_rows())
-  prove every y in rows.top..rows.bottom {
-    every x in 0..side {
-      course.holds(sheet.cells, row_start(sheet.tiling, y) + x, 0, x, y)
-    }
-  } by {
-    prove sheet.has_the_plain_cell(x, y)
-    if sheet.placement.cell_at(x, y) is some(cell) { motion_of_cell(course, 0, x, y, cell) }
-  }
 }
 
 // Whether the pulls that the last step read are those of a skin.
@@ -56,6 +44,5 @@ proof fn step_changed_nothing(sheet: Sheet, start: Skin, step: Step) {
 
   prove every cell in 0..grid.cell_count { identical(sheet.skin.pull[cell], start.pull[cell]) } by {
     finds_the_cell(sheet, cell)
-    prove sheet.has_the_pull_of(start, cell)
   }
 }

@@ -44,12 +44,6 @@ proof fn next_piece_adds_its_levels(tape: Tape, at: Int) {
   claim tape.file_after(at + 2) == tape.file_after(at + 1) + wav.bytes_of(tape.levels_at(at))
 
   prove tape.levels_before(at + 1) == tape.levels_before(at) + tape.levels_at(at)
-
-  bytes_of_two(tape.levels_before(at), tape.levels_at(at))
-}
-
-proof fn bytes_of_two(first: [Int], second: [Int]) {
-  claim wav.bytes_of(first + second) == wav.bytes_of(first) + wav.bytes_of(second)
 }
 
 spec fn is_peak(value: F32) -> Bool { identical(value, F32(0)) or value > 0.0 or value.is_nan() }
@@ -67,21 +61,8 @@ proof fn loudest_of_two(least: F32, first: [F32], second: [F32]) {
   claim identical(loudest(least, first + second), max(loudest(least, first), loudest(0.0, second)))
   decreases second.size
 
-  loudest_is_a_peak(least, first)
   if second.last() is some(last) {
     rest = second[..second.size - 1]
     loudest_of_two(least, first, rest)
-    loudest_is_a_peak(0.0, rest)
-    prove identical((first + second)[..first.size + rest.size], first + rest)
-    max_has_no_order(loudest(least, first), loudest(0.0, rest), last.abs())
   }
-}
-
-proof fn max_has_no_order(a: F32, b: F32, c: F32) {
-  claim identical(max(max(a, b), c), max(a, max(b, c)))
-}
-
-proof fn peak_never_returns(first: F32, peak: F32, more: F32) {
-  require is_peak(first), is_peak(peak), is_peak(more), identical(max(first, peak), peak)
-  claim if identical(max(peak, more), first) { identical(peak, first) }
 }

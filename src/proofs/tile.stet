@@ -37,19 +37,6 @@ spec fn Work.keeps_other_rows(self, before: [F32], after: [F32]) -> Bool {
   }
 }
 
-proof fn skipped_pass_changes_no_time(work: Work, cells: [F32], done: [Pass], pass: Pass) {
-  require work.is_laid_out(), work.area.tiling.can_follow(work.area.tile, done, pass)
-  require not (0 <= work.start + pass.step < work.count)
-  claim if work.has_done(cells, done) { work.has_done(cells, done + [pass]) }
-  claim every y in work.area.tiling.skin.top..work.area.tiling.skin.bottom {
-    work.time_after(done + [pass], y) == work.time_after(done, y)
-  }
-
-  prove every y in work.area.tiling.skin.top..work.area.tiling.skin.bottom {
-    work.time_after(done + [pass], y) == work.time_after(done, y)
-  }
-}
-
 // Whether a job and a chart are those of this work.
 spec fn Work.is_set_for(self, job: Job, chart: Chart, origin: Int) -> Bool {
   @is_laid_out()
@@ -119,12 +106,7 @@ proof fn pass_is_recorded(
 
   if job.pickup is some((row, place)) {
     x = place - row_start(work.course.tiling, row)
-    prove work.area.tiling.skin.has(row) and 0 <= x < side
-    prove work.time_after([], row) <= work.time_after(done, row)
-    prove work.time_after(done + [pass], row)
-      == work.time_after(done, row) + Int(pass.rows.has(row))
     if pass.rows.has(row) {
-      prove work.time_after(done, row) == work.start + pass.step
       prove work.holds(cells, work.time_after(done + [pass], row), x, row)
     }
   }
@@ -171,8 +153,6 @@ proof fn finds_the_pull(stage: Stage, cells: [F32], at: Int, x: Int, y: Int, nea
   Work { course, area, .. } = stage.work
   (column, row) = near
   prove area.tiling.skin.has(y) and 0 <= column < side and area.rows().has(row)
-  prove if course.has_skin(column, row) { area.tiling.skin.has(row) }
-  prove if stage.has_passed(at, column, row) { stage.leg.pass().rows.has(row) }
   has_the_pull(course, cells, place, stage.time_of(at, column, row), stage.time(), column, row)
 }
 
@@ -227,17 +207,4 @@ proof fn pair_moves_the_pass_on(stage: Stage, before: [F32], after: [F32], at: I
 proof fn last_pair_ends_the_pass(stage: Stage, cells: [F32]) {
   require stage.is_due(), stage.has_got_to(cells, stage.leg.end)
   claim stage.work.has_done(cells, stage.done + [stage.leg.pass()])
-
-  Stage { work, done, leg, .. } = stage
-  prove every y in work.area.rows().top..work.area.rows().bottom {
-    every x in 0..side {
-      work.holds(cells, work.time_after(done + [leg.pass()], y), x, y)
-    }
-  } by {
-    if work.course.has_skin(x, y) {
-      prove work.area.tiling.skin.has(y) and work.area.blocks.has_skin(x, y)
-      prove stage.has_passed(leg.end, x, y) == leg.pass().rows.has(y)
-      prove work.time_after(done + [leg.pass()], y) == stage.time_of(leg.end, x, y)
-    }
-  }
 }

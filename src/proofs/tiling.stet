@@ -53,13 +53,6 @@ pub spec fn Tiling.is_whole_work(self, tile: Tile, passes: [Pass]) -> Bool {
   }
 }
 
-proof fn extends_in_order(tiling: Tiling, tile: Tile, done: [Pass], pass: Pass) {
-  require tiling.is_in_order(tile, done), tiling.can_follow(tile, done, pass)
-  claim tiling.is_in_order(tile, done + [pass])
-
-  prove every at in 0..=done.size { (done + [pass])[..at] == done[..at] }
-}
-
 // The step that a row has got to after the slices with so many pairs of rows.
 spec fn Tiling.step_after_slices(self, tile: Tile, pairs: Int, y: Int) -> Int {
   (first, last) = (@first_step(tile, y), 2 * @depth - @first_step(tile, y))
@@ -82,17 +75,6 @@ pub spec fn Tiling.stored_rows(self) -> Rows {
 pub proof fn slots_are_in_order(tiling: Tiling, upper: Int, lower: Int) {
   require -1000 <= upper < lower <= 2000
   claim tiling.slot_of(upper) < tiling.slot_of(lower)
-
-  prove every y in upper..lower { tiling.slot_of(y) < tiling.slot_of(y + 1) } by {
-    next_slot_is_later(tiling, y)
-  }
-
-  prove every y in upper..lower { tiling.slot_of(upper) < tiling.slot_of(y + 1) }
-}
-
-proof fn next_slot_is_later(tiling: Tiling, y: Int) {
-  require -1000 <= y < 2000
-  claim tiling.slot_of(y) < tiling.slot_of(y + 1)
 }
 
 pub proof fn slot_is_on_own_shelves(tiling: Tiling, tile: Tile, y: Int) {
@@ -130,8 +112,6 @@ pub proof fn tile_moves_only_its_own_rows(tiling: Tiling, tile: Tile, y: Int) {
     before == first and after == 2 * tiling.depth - first
   } else {
     after == before and first == tiling.depth
-  } by {
-    cases tile
   }
 }
 
