@@ -2,6 +2,8 @@
 //
 // Each visible character is a mark, and a line runs from the middle of each mark to those that
 // touch it. A character is taken to be twice as tall as it's wide, as it is in a terminal.
+part proofs/drawing
+
 import unicode
 import ./grid { Cell, Coordinate, cell_count, side }
 
@@ -37,7 +39,13 @@ pub fn trace_outline(text: Str) -> Outline {
   frame = Frame { left, top, span: max(right - left, (bottom - top) * row_height) }
   if frame.span == 0 { fail Problem.empty }
 
-  corner = frame.cell_of((right, bottom))
+  outline_of(marks, frame, frame.cell_of((right, bottom)))
+}
+
+// `corner` is the outline's bottom right one.
+fn outline_of(marks: [Mark], frame: Frame, corner: Cell) -> Outline {
+  claim every mark in marks { result.has_joined(mark, Set.of(marks), frame) }
+
   var outline = Outline {
     is_line: List.filled(cell_count, false),
     right: grid.column_of(corner),
@@ -45,7 +53,12 @@ pub fn trace_outline(text: Str) -> Outline {
   }
 
   present = Set.of(marks)
-  for mark in marks { outline.join(mark, present, frame) }
+  for index, mark in marks {
+    invariant every done in marks[..index] { outline.has_joined(done, present, frame) }
+
+    outline.join(mark, present, frame)
+  }
+
   outline
 }
 
@@ -70,6 +83,8 @@ fn marks_in(text: Str) -> List<Mark> {
 data Frame { left: Int, top: Int, span: Int }
 
 fn Frame.cell_of(self, mark: Mark) -> Cell {
+  claim result == @place_of(mark.0, mark.1)
+
   (column, row) = mark
   grid.cell_at(
     scale(column - @left, side - 1, @span),
@@ -82,6 +97,8 @@ fn scale(n: Int, times: Int, over: Int) -> Int { (2 * n * times + over).floor_di
 
 // Draws a mark, and its lines to the marks that come after it.
 fn Outline.join(edit self, mark: Mark, marks: Set<Mark>, frame: Frame) {
+  claim @has_joined(mark, marks, frame) and @has_all_of(old self)
+
   (column, row) = mark
   here = frame.cell_of(mark)
   @is_line[here] = true
@@ -102,17 +119,25 @@ fn Outline.join(edit self, mark: Mark, marks: Set<Mark>, frame: Frame) {
   }
 }
 
-// Each cell of the line touches the next, at least by a corner, so no wave can pass between them.
 fn Outline.draw_line(edit self, from: Cell, to: Cell) {
+  claim if (old self).is_line[from] { @has_line(from, to) }
+  claim @has_all_of(old self)
+
   (x, y) = (grid.column_of(from), grid.row_of(from))
   (across, down) = (grid.column_of(to) - x, grid.row_of(to) - y)
   length = max(across.abs(), down.abs())
-  for done in 1..=length {
+  proof a_line_has_no_gap(from, to, 0)
+  for done in 1..length + 1 {
+    invariant @has_all_of(old self)
+    invariant every moves in 1..done { @has_cell_along(from, to, moves) }
+
     @is_line[grid.cell_at(x + scale(across, done, length), y + scale(down, done, length))] = true
   }
 }
 
 fn Outline.fill_box(edit self, top_left: Cell, bottom_right: Cell) {
+  claim @has_all_of(old self)
+
   for y in grid.row_of(top_left)..=grid.row_of(bottom_right) {
     for x in grid.column_of(top_left)..=grid.column_of(bottom_right) {
       @is_line[grid.cell_at(x, y)] = true
