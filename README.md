@@ -53,7 +53,8 @@ velocity at the pickup.
 src/skin.stet has the plain version of a step, and src/fast.stet the vector one, which uses up to
 four cores. To help it, src/placement.stet turns and slides the skin, src/tiling.stet shares the rows
 among threads, and src/chart.stet lists each thread's work. It stops once the skin has come to rest.
-src/tape.stet packs the sound until it's written.
+src/motion.stet says what both do to one cell. src/tape.stet keeps the sound, packed, until it's
+written.
 
 On four cores of a Xeon with AVX-512, two seconds of sound take about 0.1 s, or 2.2 s with `--plain`,
 and the smallest, tightest drum takes 1.3 s. Fifteen seconds take 3.5 MB of memory. One core is half
@@ -61,24 +62,44 @@ as fast as four, so to make many sounds at once, set `STET_CORES=1` and run one 
 
 ## What's proved, and what's tested
 
+The proofs are about runs that finish. That a run never stops with a panic is only tested. The
+claims are beside the code, and the longer arguments are in src/proofs/.
+
 Proved:
-- **In the plain code, the rim and everything outside it never move,** under the mallet or in any
-  step. That holds for any mask. Getting the mask from a drawing is only tested. For the vector code,
-  which runs unless you pass `--plain`, it's only proved that they start out still.
+- **The rim and everything outside it never move,** in the vector code or the plain code, under the
+  mallet or in any step, for any shape of skin.
+- **The vector code gives the plain code's samples, bit for bit,** for every shape, setting and
+  length. That covers the tiles, the turning and sliding, and the stop at rest. It takes for granted
+  that the compiler's threads and vector instructions do what the source says.
+- **The sound is written the same way with and without `--plain`,** wherever its loudest sample
+  comes: a 44-byte WAV header, and then two bytes for each sample that was asked for. The proof starts
+  from the number of samples, and stops where the bytes are handed over to be saved.
+- **The skin lies inside the outline.** It's one area, which has the strike and the pickup, has no
+  cell of the outline, and has only the outline next to it. A strike point in such an area is never
+  refused. The outline has every mark, and a line without a gap between marks that touch, unless a
+  third one joins them. Finding the marks in the text, choosing their scale, and choosing the default
+  strike are only tested.
 - **Every accepted size, tension and damping gives a step that meets von Neumann's condition for
-  stability,** for every ripple that fits on the grid. With any damping, the factor by which a step
-  scales a ripple's energy is below 1. These are facts about the step's 32-bit coefficients. That
-  they're the right conditions for the step's arithmetic was worked out by hand, and they leave out
-  its rounding.
+  stability,** with the 32-bit coefficients that are really used. They take energy from a ripple at
+  least nine tenths as fast as the damping asks. The condition is about the right matrix: for a
+  ripple of size 1 or less, one step of either engine's arithmetic applies that matrix, to within
+  0.000003. The proof stops there. That any motion is a sum of such ripples is taken from the
+  textbooks, and that rounding doesn't build up over many steps is only tested.
+- **Only the sound is ever written, and a file only after the check that it isn't the drawing.** That
+  the check knows the drawing under another name, or on standard input, is only tested.
 
 Only tested:
-- The vector code holds the rim still, and matches the plain code bit for bit, on generated skins.
-  The built program writes the same file as with `--plain`, on one to four cores.
-- A packed sound gives the same file as the plain encoder, wherever its loudest sample comes.
-- A running drum doesn't grow louder. A damped one fades, down to exact silence, and an undamped one
-  keeps ringing.
-- A square's first pitches are within 0.2% of theory, and the drawn circle's within 2%.
-- The WAV file opens in Python's reader. The drawing is never overwritten, and a crash or a failing
-  disk leaves the old sound file or the new one.
+- No step adds energy to a full-size skin, beyond rounding, for generated settings, holes and
+  motions. The built program stays stable on the tightest skin for each number of steps to a sample.
+- A damped drum fades. At the least damping it does so at the right rate, and at the most it reaches
+  exact silence. An undamped one keeps ringing.
+- The built program writes the same file as with `--plain`, on one to four cores, and for a drum that
+  fades and then outdoes its peak. `--seconds` gives the right number of samples.
+- The skin covers the blanks of the room that's struck in the drawing, and no other characters.
+- A square's first pitches are within 0.2% of theory, and the drawn circle's within 2%. The mallet's
+  force and the pitch aren't part of any proof.
+- The WAV file opens in Python's reader. A crash or a failing disk leaves the old sound file or the
+  new one.
 
-Checked on every run: the skin stays inside the grid's border, and no sample clips.
+Checked on every run, which stops if it's false: the skin stays inside the grid's border, the layout
+that was chosen for the vector code has room for all of it, and no sample clips.
