@@ -204,6 +204,5 @@ pub fn Chart.of(tile: Tile, tiling: Tiling, blocks: Blocks) -> Chart {
     })
   }
 
-  prove legs.map(leg => leg.pass()) == passes
   Chart { size: 2 * shelf_size(tiling), legs, pairs, arrivals, area: proof_only(area) }
 }

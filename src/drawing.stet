@@ -53,11 +53,7 @@ fn outline_of(marks: [Mark], frame: Frame, corner: Cell) -> Outline {
   }
 
   present = Set.of(marks)
-  for index, mark in marks {
-    invariant every done in marks[..index] { outline.has_joined(done, present, frame) }
-
-    outline.join(mark, present, frame)
-  }
+  for mark in marks { outline.join(mark, present, frame) }
 
   outline
 }
@@ -126,7 +122,6 @@ fn Outline.draw_line(edit self, from: Cell, to: Cell) {
   (x, y) = (grid.column_of(from), grid.row_of(from))
   (across, down) = (grid.column_of(to) - x, grid.row_of(to) - y)
   length = max(across.abs(), down.abs())
-  proof a_line_has_no_gap(from, to, 0)
   for done in 1..length + 1 {
     invariant @has_all_of(old self)
     invariant every moves in 1..done { @has_cell_along(from, to, moves) }

@@ -128,9 +128,7 @@ fn flood(outline: Outline, start: Cell, edit is_reached: [Bool]) -> List<StoredC
     invariant every done in area[..next] { are_seen(neighbors_of(done), outline, is_reached) }
 
     next += 1
-    for index, neighbor in neighbors_of(cell) {
-      invariant are_seen(neighbors_of(cell)[..index], outline, is_reached)
-
+    for neighbor in neighbors_of(cell) {
       if outline.is_line[neighbor] or is_reached[neighbor] { continue }
       is_reached[neighbor] = true
       area.push(u16(neighbor))

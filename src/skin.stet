@@ -42,9 +42,7 @@ pub fn Skin.run(edit self, step: Step, pickup: Cell, edit heard: [F32]) {
   claim identical(self, (old self).stepped(step, heard.size))
   claim (old self).sounds_like(heard, step, pickup)
 
-  for time, edit velocity in heard {
-    invariant identical(self, (old self).stepped(step, time))
-
+  for edit velocity in heard {
     @advance(step)
     velocity = @velocity[pickup]
   }

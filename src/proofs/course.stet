@@ -51,10 +51,10 @@ proof fn moves_with_its_neighbors(course: Course, time: Int, x: Int, y: Int) {
     prove not grid.is_on_border(cell)
 
     // A cell has the same four neighbors on the sheet.
-    motion_of_cell(course, time, x - 1, y, cell - across)
-    motion_of_cell(course, time, x + 1, y, cell + across)
-    motion_of_cell(course, time, x, y - 1, cell - down)
-    motion_of_cell(course, time, x, y + 1, cell + down)
+    motion_of_cell(course, time, x - 1, y, cell - across)  // Left.
+    motion_of_cell(course, time, x + 1, y, cell + across)  // Right.
+    motion_of_cell(course, time, x, y - 1, cell - down)    // Above.
+    motion_of_cell(course, time, x, y + 1, cell + down)    // Below.
 
     // If it's turned, the two sums trade places.
     (column, row) =
