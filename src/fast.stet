@@ -261,7 +261,10 @@ fn Job.run(self, charts: [Chart], tiling: Tiling, edit cells: [F32], edit heard:
 
     var sum = F32(0)
     for k in 0..tiles_per_phase { sum += records[k * count + time] }
+
+    // All but one of the four are zero.
     spec four = records_at(records, count, time)
+    prove identical(sum, 0.0 + four.0 + four.1 + four.2 + four.3)  // It keeps the search short.
     proof if @pickup is some(spot) { records_add_up(@course, spot, time, four) }
     heard[time] = sum
   }
