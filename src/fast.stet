@@ -151,7 +151,7 @@ fn Sheet.is_at_rest(self) -> Bool {
     }
 
     velocities = @cells[chart.place_of(@tiling, 0, y) + velocity_part..][..side]
-    if velocities.any(velocity => velocity.bits() != 0) { return false }
+    if not have_same_bits(velocities, [F32(0); side]) { return false }
   }
 
   prove every cell in 0..grid.cell_count { identical(@skin.velocity[cell], F32(0)) } by {
@@ -167,10 +167,26 @@ fn Sheet.has_equal_pulls(self) -> Bool {
 
   for y in @tiling.skin.top..@tiling.skin.bottom {
     row = @cells[chart.place_of(@tiling, 0, y)..]
-    if any x in 0..side { row[x].bits() != row[side + x].bits() } { return false }
+    if not have_same_bits(row[..side], row[side..][..side]) { return false }
   }
 
   true
+}
+
+// A drum that has stopped spends much of its time here, so this has no early exit, and is
+// vectorized.
+simd fn have_same_bits(a: [F32], b: [F32]) -> Bool {
+  require a.size == side, b.size == side
+  claim result == every x in 0..side { identical(a[x], b[x]) }
+
+  var differences = u32(0)
+  for x in 0..side {
+    invariant (differences == 0) == every done in 0..x { identical(a[done], b[done]) }
+
+    differences |= a[x].bits() ^ b[x].bits()
+  }
+
+  differences == 0
 }
 
 fn Sheet.advance(edit self, step: Step, pickup: Cell, edit heard: [F32]) {
