@@ -180,12 +180,7 @@ simd fn have_same_bits(a: [F32], b: [F32]) -> Bool {
   claim result == every x in 0..side { identical(a[x], b[x]) }
 
   var differences = u32(0)
-  for x in 0..side {
-    invariant (differences == 0) == every done in 0..x { identical(a[done], b[done]) }
-
-    differences |= a[x].bits() ^ b[x].bits()
-  }
-
+  for x in 0..side { differences |= a[x].bits() ^ b[x].bits() }
   differences == 0
 }
 
@@ -262,6 +257,7 @@ fn Job.run(self, charts: [Chart], tiling: Tiling, edit cells: [F32], edit heard:
   var records = List.filled(tiles_per_phase * count, F32(0))
   proof first_phase_starts_the_run(@course, count)
   for phase in 0..count.ceil_div(tiling.depth) + 1 {
+    // Each row is at the time where this phase takes it up.
     invariant @course.phase(phase, count).has_done(cells, 0)
     invariant @course.phase(phase, count).has_recorded(records, @pickup, 0)
 
@@ -269,8 +265,10 @@ fn Job.run(self, charts: [Chart], tiling: Tiling, edit cells: [F32], edit heard:
     proof phases_follow_on(@course, phase, count)
   }
 
+  // Every row has now taken all of the steps.
   proof last_phase_ends_the_run(@course, count)
   for time in 0..count {
+    // The sums so far are the pickup's own velocities.
     invariant every done in 0..time {
       identical(heard[done], if @pickup is some(spot) { @course.heard_at(spot, done) } else { 0.0 })
     }
