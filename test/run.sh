@@ -27,6 +27,10 @@ expect_exit 0 "$PROGRAM" play square -o square.wav --seconds 0.1
 # A pipe gets the same bytes as a file.
 cat square | "$PROGRAM" play - -o - --seconds 0.1 | cmp - square.wav
 
+# Standard input may be redirected from the drawing.
+expect_exit 0 "$PROGRAM" play - -o redirected.wav --seconds 0.1 < square
+cmp redirected.wav square.wav
+
 ln -s square link
 expect_exit 2 "$PROGRAM" play square -o link
 expect_text err 'would overwrite the drawing'
