@@ -1,0 +1,51 @@
+#!/usr/bin/env python3
+# Tries each way that a shell can hand the built program a drawing, and take its sound. A simulated
+# machine has no redirections or real pipes.
+import os
+import subprocess
+from pathlib import Path
+
+DRAWING = b"\n+---+\n|   |\n+---+\n"
+
+# Each of these plays the file `drawing`. The output goes in place of {}.
+WAYS_IN = [
+    "play drawing {}",
+    "play - {} < drawing",
+    "play - {} <> drawing",
+    "play /dev/stdin {} < drawing",
+    "(read -r margin; play - {}) < drawing",
+    "cat drawing | play - {}",
+    "cat drawing | play /dev/stdin {}",
+    "tr + o < drawing | play - {}",
+    "play <(cat drawing) {}",
+]
+
+# Each of these writes the file `sound`.
+WAYS_OUT = ["-o sound", "-o link-to-sound", "-o - > sound", "-o /dev/stdout > sound"]
+
+drawing, sound = Path("drawing"), Path("sound")
+failures = []
+
+
+def exit_code_of(command):
+    drawing.write_bytes(DRAWING)
+    script = f'play() {{ "$PROGRAM" play --seconds 0.01 "$@"; }}; {command}'
+    return subprocess.run(["bash", "-c", script], stderr=subprocess.DEVNULL).returncode
+
+
+assert exit_code_of("play drawing -o sound --tension 500") == 0
+older_sound = sound.read_bytes()
+assert exit_code_of("play drawing -o sound") == 0
+right_sound = sound.read_bytes()
+Path("link-to-sound").symlink_to(sound)
+
+# The sound is the same however the drawing comes and the sound goes, and replaces an older one.
+for command in (way_in.format(way_out) for way_in in WAYS_IN for way_out in WAYS_OUT):
+    for state, contents in {"missing": None, "empty": b"", "older": older_sound}.items():
+        sound.unlink(missing_ok=True)
+        if contents is not None:
+            sound.write_bytes(contents)
+        if exit_code_of(command) != 0 or sound.read_bytes() != right_sound:
+            failures.append(f"didn't write the sound ({state} before): {command}")
+
+assert not failures, "\n" + "\n".join(failures)
