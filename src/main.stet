@@ -95,11 +95,12 @@ fn save_sound(drum: Drum, sample_count: Size, is_plain: Bool, out: Path?) {
 
 fn read_drawing(source: Path?, out: Path?) -> Text {
   bytes = {
-    if out is some(output) and would_overwrite(source, output) {
+    (contents, origin) = read_source(source)
+    if out is some(output) and would_overwrite(origin, output) {
       fail Failure { exit: :bad_request, message: "--out would overwrite the drawing" }
     }
 
-    io.reader_or_stdin(source).read_all()
+    contents
   } catch io.Error(e) {
     fail Failure { exit: :bad_request, message: "{e}" }
   }
@@ -108,11 +109,15 @@ fn read_drawing(source: Path?, out: Path?) -> Text {
     else fail Failure { exit: :bad_drawing, message: "the drawing isn't UTF-8 text" }
 }
 
-fn would_overwrite(source: Path?, output: Path) -> Bool {
-  if source is some(input) { return io.is_same_file(input, output) }
+// Also says which file was read, if that's known. Standard input can be opened only once.
+fn read_source(source: Path?) -> (List<u8>, io.Stat?) {
+  opened: io.File? = if source is some(path) { io.open(path) } else { io.open_stdin() }
+  file = opened else return (io.read_stdin(), none)
+  (file.read_all(), file.stat())
+}
 
-  redirected = io.open_stdin() else return false
-  io.stat(output) is some(target) and target.is_same_file(redirected.stat())
+fn would_overwrite(origin: io.Stat?, output: Path) -> Bool {
+  origin is some(input) and io.stat(output) is some(target) and target.is_same_file(input)
 }
 
 fn build_drum(text: Str, options: Play) -> Drum {
