@@ -36,6 +36,7 @@ expect_exit 2 "$PROGRAM" play square -o link
 expect_text err 'would overwrite the drawing'
 expect_exit 2 "$PROGRAM" play - -o square < square
 expect_text err 'would overwrite the drawing'
+cat square | expect_exit 2 "$PROGRAM" play - -o square
 cmp square original
 
 expect_exit 2 "$PROGRAM" play missing -o missing.wav
