@@ -48,4 +48,14 @@ for command in (way_in.format(way_out) for way_in in WAYS_IN for way_out in WAYS
         if exit_code_of(command) != 0 or sound.read_bytes() != right_sound:
             failures.append(f"didn't write the sound ({state} before): {command}")
 
+# However the drawing comes, it isn't overwritten under any of its names.
+Path("link").symlink_to(drawing)
+for way_in in WAYS_IN:
+    for name in ["drawing", '"$PWD/drawing"', "link", "hard-link"]:
+        os.link(drawing, "hard-link")
+        command = way_in.format(f"-o {name}")
+        if exit_code_of(command) != 2 or drawing.read_bytes() != DRAWING:
+            failures.append(f"didn't protect the drawing: {command}")
+        os.remove("hard-link")
+
 assert not failures, "\n" + "\n".join(failures)
