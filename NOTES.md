@@ -29,4 +29,5 @@
   then, and 16 MB a minute with `--plain`.
 - If a sound fades to half of its peak and later outdoes that peak, it's computed twice, and so takes
   twice as long.
-- An existing sound file is replaced without asking.
+- The file that `-o` names is replaced without asking, unless it's the drawing. A drawing that's piped
+  in could be from any file, so then only a WAV file or an empty one is replaced.

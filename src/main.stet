@@ -45,13 +45,11 @@ table Exit    | code: u8 {
 
 type Failure { exit: Exit, message: Text }
 
-// The sound is all that's ever written, and only where `would_overwrite` has just said no.
+// The sound is all that's ever written, and only where `protect_drawing` has just allowed it.
 claim never uses files except [files.read, save_sound]
 
 claim before save_sound(_, _, _, out) {
-  if out is some(path) {
-    last would_overwrite(_, asked) returned false and asked == path
-  }
+  if out is some(path) { last protect_drawing(_, asked) returned _ and asked == path }
 }
 
 fn main() -> u8 {
@@ -65,14 +63,22 @@ fn main() -> u8 {
 
 fn run(command: Command) {
   match command {
-    :play(source, options) => play(source.path(), options)
+    :play(input, options) => play(input.path(), options)
     :shape(shape) => Console.print(shape.drawing().trim_end())
   }
 }
 
-fn play(source: Path?, options: Play) {
+fn play(input: Path?, options: Play) {
+  source = read_source(input) catch e { fail Failure { exit: :bad_request, message: "{e}" } }
   out = options.out.path()
-  text = read_drawing(source, out)
+  if out is some(path) {
+    protect_drawing(source.origin, path) catch io.Error(e) {
+      fail Failure { exit: :bad_request, message: "{e}" }
+    }
+  }
+
+  text = source.bytes.utf8()
+    else fail Failure { exit: :bad_drawing, message: "the drawing isn't UTF-8 text" }
   drum = build_drum(text, options) catch e { fail Failure { exit: :bad_drawing, message: "{e}" } }
   if options.show { io.print_error(sketch.of(drum.layout)) }
 
@@ -93,31 +99,34 @@ fn save_sound(drum: Drum, sample_count: Size, is_plain: Bool, out: Path?) {
   }
 }
 
-fn read_drawing(source: Path?, out: Path?) -> Text {
-  bytes = {
-    (contents, origin) = read_source(source)
-    if out is some(output) and would_overwrite(origin, output) {
+// A drawing as it was read. Its origin is the file that it's kept in, which a pipe doesn't tell.
+data Source { bytes: List<u8>, origin: io.Stat? }
+
+fn read_source(input: Path?) -> Source {
+  // This uses up standard input, so it has to be read through the file.
+  opened: io.File? = if input is some(path) { io.open(path) } else { io.open_stdin() }
+  file = opened else return Source { bytes: io.read_stdin(), origin: none }
+  stat = file.stat()
+  Source { bytes: file.read_all(), origin: if stat.kind is :file { stat } else { none } }
+}
+
+// Fails if the output may be the drawing. With no origin, any file could be, except a sound.
+fn protect_drawing(origin: io.Stat?, output: Path) {
+  target = io.stat(output) else return
+  if origin is some(input) {
+    if target.is_same_file(input) {
       fail Failure { exit: :bad_request, message: "--out would overwrite the drawing" }
     }
-
-    contents
-  } catch io.Error(e) {
-    fail Failure { exit: :bad_request, message: "{e}" }
+  } else if target.kind is :file and target.size > 0 and not holds_a_sound(output) {
+    fail Failure {
+      exit: :bad_request,
+      message: "--out isn't a WAV file, and may be the drawing. Remove it, or choose another name",
+    }
   }
-
-  bytes.into_text()
-    else fail Failure { exit: :bad_drawing, message: "the drawing isn't UTF-8 text" }
 }
 
-// Also says which file was read, if that's known. Standard input can be opened only once.
-fn read_source(source: Path?) -> (List<u8>, io.Stat?) {
-  opened: io.File? = if source is some(path) { io.open(path) } else { io.open_stdin() }
-  file = opened else return (io.read_stdin(), none)
-  (file.read_all(), file.stat())
-}
-
-fn would_overwrite(origin: io.Stat?, output: Path) -> Bool {
-  origin is some(input) and io.stat(output) is some(target) and target.is_same_file(input)
+fn holds_a_sound(path: Path) -> Bool {
+  io.open(path).read_exact(0, wav.header_size) is some(start) and wav.is_header(start)
 }
 
 fn build_drum(text: Str, options: Play) -> Drum {

@@ -87,6 +87,16 @@ test "the drawing is never overwritten" with scenarios {
   })
 }
 
+test "a piped drawing's sound replaces no text, even one that starts like a sound" with scenarios {
+  text = each("#", strip, "RIFF\n{strip}")
+  with_tool(() => {
+    write_file("kept", text)
+    result = run_command("play - -o kept", input: strip)
+    expect result.exit_code == 2 and result.stderr.contains("may be the drawing")
+    expect read_file("kept") == text
+  })
+}
+
 test "a sound that can't be saved is reported" with scenarios {
   with_tool(() => expect_refusal("play strip -o no/out.wav --seconds 0.001", 3, "couldn't write"))
 }

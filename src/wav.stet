@@ -1,7 +1,7 @@
 // Writes samples as a WAV file: one channel of 16-bit PCM, which every player opens.
 import ./tuning { sample_rate }
 
-const header_size = 44
+pub const header_size = 44
 pub const bytes_per_sample = 2
 
 // The loudest sample is scaled to this, which is 1 dB below the format's limit.
@@ -45,6 +45,11 @@ pub fn header_for(sample_count: Size) -> List<u8> {
   bytes.extend("data")
   bytes.put_le32(data_size)
   bytes
+}
+
+// Whether these bytes begin a WAV file, which may be another program's.
+pub fn is_header(bytes: [u8]) -> Bool {
+  bytes.starts_with("RIFF") and bytes.slice(8, 12) == "WAVE".bytes
 }
 
 pub fn peak_of(samples: [F32]) -> F32 {
