@@ -42,5 +42,10 @@ cmp square original
 expect_exit 2 "$PROGRAM" play missing -o missing.wav
 expect_text err 'no such file or folder'
 
+# An output that can't even be looked at is a sound that can't be written.
+ln -s loop loop
+expect_exit 3 "$PROGRAM" play square -o loop
+expect_text err "couldn't write the sound"
+
 expect_exit 0 "$PROGRAM" --help
 expect_text out usage
