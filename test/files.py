@@ -58,4 +58,11 @@ for way_in in WAYS_IN:
             failures.append(f"didn't protect the drawing: {command}")
         os.remove("hard-link")
 
+# The exit code says which of the two files is at fault, whatever is wrong with it.
+Path("loop").symlink_to("loop")
+for name in ["no/folder", "drawing/below", ".", "loop", "loop/below", "n" * 300]:
+    for command, code in [(f"play {name} -o sound", 2), (f"play drawing -o {name}", 3)]:
+        if exit_code_of(command) != code:
+            failures.append(f"didn't exit with {code}: {command}")
+
 assert not failures, "\n" + "\n".join(failures)
