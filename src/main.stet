@@ -72,9 +72,7 @@ fn play(input: Path?, options: Play) {
   source = read_source(input) catch e { fail Failure { exit: :bad_request, message: "{e}" } }
   out = options.out.path()
   if out is some(path) {
-    protect_drawing(source.origin, path) catch io.Error(e) {
-      fail Failure { exit: :bad_request, message: "{e}" }
-    }
+    protect_drawing(source.origin, path) catch io.Error(e) { fail cannot_write(e) }
   }
 
   text = source.bytes.utf8()
@@ -83,9 +81,11 @@ fn play(input: Path?, options: Play) {
   if options.show { io.print_error(sketch.of(drum.layout)) }
 
   sample_count = (options.seconds * F64(sample_rate)).round().to_int() else panic("it's in range")
-  save_sound(drum, sample_count, options.plain, out) catch e {
-    fail Failure { exit: :output_lost, message: "couldn't write the sound: {e}" }
-  }
+  save_sound(drum, sample_count, options.plain, out) catch e { fail cannot_write(e) }
+}
+
+fn cannot_write(cause: io.Error) -> Failure {
+  Failure { exit: :output_lost, message: "couldn't write the sound: {cause}" }
 }
 
 // The sound is finished before the file is begun, so that Ctrl-C leaves nothing behind.
