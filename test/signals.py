@@ -6,16 +6,36 @@ import subprocess
 import time
 from pathlib import Path
 
+SECONDS = 1000
+
 Path("drawing").write_text("+---+\n|   |\n+---+\n")
 folder = Path("sounds")
 folder.mkdir()
 out = folder / "out.wav"
 
-out.write_bytes(b"old")
-options = ["-o", out, "--damping", "100", "--seconds", "2000"]
-with subprocess.Popen([os.environ["PROGRAM"], "play", "drawing", *options]) as run:
-    while run.poll() is None and os.listdir(folder) == [out.name]:
-        time.sleep(0.001)
-    run.send_signal(signal.SIGINT)
 
-assert os.listdir(folder) == [out.name], os.listdir(folder)
+def signal_a_save(number, disposition):
+    """Returns the exit code of a run that starts with that disposition for the signal."""
+    out.write_bytes(b"old")
+    command = [os.environ["PROGRAM"], "play", "drawing", "-o", out]
+    command += ["--damping", "100", "--seconds", str(SECONDS)]
+    with subprocess.Popen(command, preexec_fn=lambda: signal.signal(number, disposition)) as run:
+        while run.poll() is None and os.listdir(folder) == [out.name]:
+            time.sleep(0.001)
+        run.send_signal(number)
+
+    assert os.listdir(folder) == [out.name], (number, os.listdir(folder))
+    return run.returncode
+
+
+def is_finished():
+    return out.stat().st_size == 44 + 2 * 44100 * SECONDS
+
+
+# On a busy machine, a signal may come too late to stop the save.
+for number in [signal.SIGINT, signal.SIGTERM, signal.SIGHUP]:
+    code = signal_a_save(number, signal.SIG_DFL)
+    assert is_finished() or (code == -number and out.read_bytes() == b"old"), (number, code)
+
+# Under nohup, a hangup stops nothing.
+assert signal_a_save(signal.SIGHUP, signal.SIG_IGN) == 0 and is_finished()
