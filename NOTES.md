@@ -31,3 +31,5 @@
   twice as long.
 - The file that `-o` names is replaced without asking, unless it's the drawing. A drawing that's piped
   in could be from any file, so then only a WAV file or an empty one is replaced.
+- Ctrl-C, SIGTERM or a hangup during a save removes the unfinished file. A harder kill or a power cut
+  can leave it, hidden beside the output, until the next save to that name.

@@ -1,6 +1,7 @@
 // The drum command. Only this module reads or writes anything.
 import cli
 import io
+import sockets
 import system
 import ./drawing
 import ./drum { Drum, Mallet }
@@ -88,15 +89,29 @@ fn cannot_write(cause: io.Error) -> Failure {
   Failure { exit: :output_lost, message: "couldn't write the sound: {cause}" }
 }
 
-// The sound is finished before the file is begun, so that Ctrl-C leaves nothing behind.
+// The sound is finished before the file is begun, so that until then Ctrl-C can just end the run.
 fn save_sound(drum: Drum, sample_count: Size, is_plain: Bool, out: Path?) {
   if is_plain {
-    samples = drum.record(sample_count, :plain)
-    io.save_or_print(out, add => add(wav.encode(samples)))
+    file = wav.encode(drum.record(sample_count, :plain))
+    write(out, add => add(file))
   } else {
     tape = drum.record_on_tape(sample_count, :vector)
-    io.save_or_print(out, add => tape.write(add))
+    write(out, add => tape.write(add))
   }
+}
+
+// A signal cancels a save, which removes its unfinished file, and only then ends the run.
+fn write(out: Path?, fill: fn(fn([u8]) fails io.Error) fails io.Error) {
+  if is_stream(out) { return io.save_or_print(out, fill) }
+
+  (_, received) = sockets.until_signal([:int, :term, :hup], 5s, () => io.save_or_print(out, fill))
+  if received is some(signal) { Signals.exit_with_signal(signal) }
+}
+
+// A pipe or a terminal has nothing to clean up, and a write to one may block past a cancel.
+fn is_stream(out: Path?) -> Bool {
+  path = out else return true
+  io.stat(path) is some(target) and target.kind is not :file
 }
 
 // A drawing as it was read. Its origin is the file that it's kept in, which a pipe doesn't tell.

@@ -39,3 +39,9 @@ for number in [signal.SIGINT, signal.SIGTERM, signal.SIGHUP]:
 
 # Under nohup, a hangup stops nothing.
 assert signal_a_save(signal.SIGHUP, signal.SIG_IGN) == 0 and is_finished()
+
+# A reader that leaves early ends the run quietly, as it would a C program.
+for name in ["-", "/dev/stdout"]:
+    script = f'set -o pipefail; "$PROGRAM" play drawing -o {name} --seconds 20 | head -c 4'
+    result = subprocess.run(["bash", "-c", script], capture_output=True)
+    assert (result.returncode, result.stdout, result.stderr) == (141, b"RIFF", b""), result
