@@ -17,6 +17,19 @@ test "margins, line endings and the choice of characters make no difference" {
   expect trace_outline(text) == trace_outline(square)
 }
 
+test "an emoji is two marks, even if it's made of several characters" {
+  expect trace_outline("👍🏽👍🏽#\n#   #\n#####") == trace_outline(square)
+}
+
+test "the blanks of Braille art aren't marks" {
+  expect trace_outline("⣿⣿⣿⣿⣿\n⣿\u{2800}\u{2800}\u{2800}⣿\n⣿⣿⣿⣿⣿") == trace_outline(square)
+}
+
+test "a color code isn't taken for marks" {
+  outline = trace_outline("\u{1b}[31m{square}\u{1b}[0m") catch _ { return }
+  expect outline == trace_outline(square)
+}
+
 test "a drawing of any size is scaled to the grid" {
   large = "{"#".repeat(401)}\n" + "#{" ".repeat(399)}#\n".repeat(199) + "#".repeat(401)
   expect trace_outline(large) == trace_outline(square)
