@@ -30,6 +30,44 @@ test "a color code isn't taken for marks" {
   expect outline == trace_outline(square)
 }
 
+// Each kind of text that a terminal shows, and the plain marks and blanks that take up the same
+// room.
+table Glyph      | text: Str            | looks_like: Str {
+  line_end       | "\n"                 | "\n"
+  dos_line_end   | "\r\n"               | "\n"
+  letter         | "o"                  | "#"
+  accented       | "e\u{301}"           | "#"
+  box_line       | "─"                  | "#"
+  braille        | "⣿"                  | "#"
+  wide           | "口"                 | "##"
+  emoji          | "🥁"                 | "##"
+  made_emoji     | "\u{2764}\u{fe0f}"   | "##"
+  keycap         | "1\u{fe0f}\u{20e3}"  | "##"
+  skin_tone      | "👍\u{1f3fd}"        | "##"
+  joined         | "👩\u{200d}🎤"       | "##"
+  flag           | "\u{1f1eb}\u{1f1f7}" | "##"
+  space          | " "                  | " "
+  no_break_space | "\u{a0}"             | " "
+  braille_blank  | "\u{2800}"           | " "
+  narrow_filler  | "\u{ffa0}"           | " "
+  wide_space     | "\u{3000}"           | "  "
+  wide_filler    | "\u{3164}"           | "  "
+  zero_width     | "\u{200b}"           | ""
+}
+
+test "drawings that look alike have the same marks" (glyphs: List<Glyph>) {
+  expect marks_in(glyphs.map(glyph => glyph.text).join(""))
+    == marks_in(glyphs.map(glyph => glyph.looks_like).join(""))
+}
+
+test "a character that may move the cursor, or hide what follows, is refused" {
+  code = each(0..0xa0)
+  control = Char.of(u32(code)) else panic("it's a character")
+  if control == '\n' or control is ' '..='~' { return }
+
+  expect marks_in("#\n#{control}#") fails _
+}
+
 test "a drawing of any size is scaled to the grid" {
   large = "{"#".repeat(401)}\n" + "#{" ".repeat(399)}#\n".repeat(199) + "#".repeat(401)
   expect trace_outline(large) == trace_outline(square)
