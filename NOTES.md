@@ -19,8 +19,9 @@
 ## Other rules
 - The rim runs through the middle of each mark. Every mark counts toward the drawing's size, so a
   caption makes the drum smaller. Blank margins don't count.
-- A drawing is UTF-8. A tab is refused, since its width is unknown, and a wide character is two
-  marks.
+- A drawing is UTF-8. A tab or another control character, as in a color code, is refused, since its
+  width is unknown, but ASCII white space at the end of a line is ignored. A wide character or an
+  emoji is two marks. Braille's empty cell and the Hangul fillers are blanks.
 - A strike on the rim or outside it is refused, and so is a pickup that isn't on the struck skin.
 - The sound is mono, 16-bit and 44,100 samples a second. Its loudest sample is always 1 dB below
   full scale, so two files don't show which drum is louder.

@@ -7,13 +7,15 @@ part proofs/drawing
 import unicode
 import ./grid { Cell, Coordinate, cell_count, side }
 
-pub type Problem = empty | has_tab(line_number: Int)
+pub type Problem = empty | has_tab(line_number: Int) | has_control(line_number: Int)
 
 pub Problem is Shown {
   fn text(self) -> LogLine {
     match self {
       :empty => "there's no outline in the drawing"
       :has_tab(line_number) => "line {line_number} has a tab, whose width is unknown. Use spaces"
+      :has_control(line_number) =>
+        "line {line_number} has a control character, such as a color code. Use plain text"
     }
   }
 }
@@ -63,16 +65,31 @@ fn marks_in(text: Str) -> List<Mark> {
   var marks = List<Mark>()
   for row, line in text.lines() {
     var column = 0
-    for char in line.chars {
-      if char == '\t' { fail Problem.has_tab(row + 1) }
-      for _ in 0..unicode.char_width(char) {
-        if not char.is_space() { marks.push((column, row)) }
+    for glyph in unicode.graphemes(line.trim_end()) {
+      if glyph == "\t" { fail Problem.has_tab(row + 1) }
+      if glyph.chars.any(is_control) { fail Problem.has_control(row + 1) }
+
+      is_mark = glyph.chars.any(is_visible)
+      for _ in 0..unicode.display_width(glyph) {
+        if is_mark { marks.push((column, row)) }
         column += 1
       }
     }
   }
 
   marks
+}
+
+fn is_control(char: Char) -> Bool {
+  unicode.category(char) is :control | :line_separator | :paragraph_separator
+}
+
+// Braille's empty cell and the Hangul fillers look like spaces, though Unicode doesn't call them
+// so.
+const blanks = ['\u{2800}', '\u{115f}', '\u{3164}', '\u{ffa0}']
+
+fn is_visible(char: Char) -> Bool {
+  unicode.char_width(char) > 0 and not char.is_space() and not blanks.has(char)
 }
 
 // Where the drawing starts in the text, and its longer side, in columns.

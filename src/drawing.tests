@@ -10,6 +10,7 @@ test "margins, line endings and the choice of characters make no difference" {
   text = each(
     "\n\n   #####  \n   #   #\n   #####\n\n",
     "\u{feff}+---+\r\n|   |\r\n+---+",
+    "+---+\t\n|   |\r\r\n+---+\r",
     "┌───┐\n│\u{a0}\u{a0}\u{a0}│\n└───┘\n",
     "口口#\n#   #\n#口口\n",
   )
@@ -26,8 +27,7 @@ test "the blanks of Braille art aren't marks" {
 }
 
 test "a color code isn't taken for marks" {
-  outline = trace_outline("\u{1b}[31m{square}\u{1b}[0m") catch _ { return }
-  expect outline == trace_outline(square)
+  expect trace_outline("\u{1b}[31m{square}\u{1b}[0m") fails :has_control(1)
 }
 
 // Each kind of text that a terminal shows, and the plain marks and blanks that take up the same
