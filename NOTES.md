@@ -6,6 +6,17 @@
   several shorter steps per sample, and so longer to compute.
 - SPEC.md gives no units or ranges. They're those of real drums, with room on both sides, because
   the stability condition is worked out for a range of 32-bit floats.
+- Is the inside of a hole a drum? Any enclosed area can be struck, and the default is the largest, so
+  a thin ring plays the disk inside it. That suits a rim drawn with a double line. The alternative is
+  never to choose a hole by default.
+- Should tones above 22,050 Hz be filtered out? A sample is the mean of its steps, which lets some of
+  them through at a false, lower pitch. The tightest strip of 100 × 5 mm rings near 15 kHz, about 50 dB
+  below the strike, where it should be silent. A filter would change every sound that takes several
+  steps to a sample.
+- Should a recording that hears nothing be refused? If it ends before the wave reaches the pickup, or
+  the wave dies on the way, the file is silent and the run succeeds.
+- Should `-o -` check where standard output goes? It doesn't, so the shell's `>> drawing` adds the
+  sound to the drawing. A check couldn't stop `> drawing`, which empties it before the run starts.
 
 ## Rules that must always hold
 1. The rim, and everything outside it, never moves.
@@ -23,8 +34,8 @@
   width is unknown, but ASCII white space at the end of a line is ignored. A wide character or an
   emoji is two marks. Braille's empty cell and the Hangul fillers are blanks.
 - A strike on the rim or outside it is refused, and so is a pickup that isn't on the struck skin.
-- The sound is mono, 16-bit and 44,100 samples a second. Its loudest sample is always 1 dB below
-  full scale, so two files don't show which drum is louder.
+- The sound is mono, 16-bit and 44,100 samples a second. Unless it's silent, its loudest sample is
+  1 dB below full scale, so two files don't show which drum is louder.
 - A recording lasts from 0.001 to 48,000 seconds, which is about all that a WAV file holds. It's kept
   in memory until it's written: about 1 MB a minute once the drum has faded, 11 MB a minute until
   then, and 16 MB a minute with `--plain`.

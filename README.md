@@ -20,9 +20,12 @@ The shapes to try are `circle`, `square`, `triangle`, `star`, `kidney`, `heart` 
 
 Any visible character is part of the rim. Each has to touch the next, at a side or a corner, and the
 inside has to be blank. A character counts as twice as tall as it's wide, so the drum has the shape
-that you see in a terminal. The drawing can be any size, and a larger one gives a smoother rim. An
-outline inside another cuts a hole. If the lines enclose several areas, the skin is the one you
-strike.
+that you see in a terminal. The drawing can be any size, and a larger one gives a smoother rim, but
+a gap or a neck that's under about 1/64 of its longer side may close.
+
+If the lines enclose several areas, the skin is the one you strike, or else the largest. An outline
+inside that area cuts a hole. So to hear a thin ring and not the disk inside it, put `--strike` on the
+ring. `--show` sketches the skin that was chosen.
 
 ## Options of `play`
 
@@ -32,7 +35,7 @@ strike.
 | `--strike X,Y` | off center, in the largest area | Where to strike, in percent across and down the drawing |
 | `--pickup X,Y` | the strike point | Where to listen |
 | `--tension N` | 2000 | Newtons per meter, from 100 to 20000. Four times as much is an octave higher |
-| `--damping N` | 3 | How fast the sound dies: 0, or from 0.1 to 100. Low tones fall 60 dB in about 7/N seconds, and overtones sooner |
+| `--damping N` | 3 | How fast the sound dies: 0, or from 0.1 to 100. Low tones fall 60 dB in about 7/N seconds, and overtones sooner. A slack drum that's too damped to swing settles more slowly |
 | `--size N` | 0.5 | The drum's longer side in meters, from 0.1 to 2 |
 | `--mallet NAME` | `medium` | `hard`, `medium` or `soft` |
 | `--seconds N` | 2 | How long to record |
@@ -40,7 +43,7 @@ strike.
 | `--plain` | | Use the cell-by-cell code, which writes the same bytes more slowly |
 
 It exits with 1 if the drawing, the strike or the pickup won't do, with 2 for a wrong option or a
-file that can't be read, and with 3 if the sound can't be written.
+drawing that can't be read or might be overwritten, and with 3 if the sound can't be written.
 
 ## How it works
 
@@ -86,7 +89,8 @@ Proved:
   0.000003. The proof stops there. That any motion is a sum of such ripples is taken from the
   textbooks, and that rounding doesn't build up over many steps is only tested.
 - **Only the sound is ever written, and a file only after the check that it isn't the drawing.** That
-  the check knows the drawing under another name, or on standard input, is only tested.
+  the check gives the right answer is only tested: for the drawing's own name, links, standard input
+  and pipes.
 
 Only tested:
 - No step adds energy to a full-size skin, beyond rounding, for generated settings, holes and
@@ -96,10 +100,11 @@ Only tested:
 - The built program writes the same file as with `--plain`, on one to four cores, and for a drum that
   fades and then outdoes its peak. `--seconds` gives the right number of samples.
 - The skin covers the blanks of the room that's struck in the drawing, and no other characters.
-- A square's first pitches are within 0.2% of theory, and the drawn circle's within 2%. The mallet's
-  force and the pitch aren't part of any proof.
+- A square's first pitches are within 0.2% of theory, and the drawn circle's within 2%. A rectangle's
+  first 20 ms, once the mallet has left, are within 2% of the exact solution, or 5% with the hard
+  mallet. The mallet's force and the pitch aren't part of any proof.
 - The WAV file opens in Python's reader. A crash or a failing disk leaves the old sound file or the
-  new one.
+  new one, and Ctrl-C leaves no unfinished file beside it.
 
 Checked on every run, which stops if it's false: the skin stays inside the grid's border, the layout
 that was chosen for the vector code has room for all of it, and no sample clips.
