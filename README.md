@@ -101,8 +101,8 @@ Only tested:
   fades and then outdoes its peak. `--seconds` gives the right number of samples.
 - The skin covers the blanks of the room that's struck in the drawing, and no other characters.
 - A square's first pitches are within 0.2% of theory, and the drawn circle's within 2%. A rectangle's
-  first 20 ms, once the mallet has left, are within 2% of the exact solution, or 5% with the hard
-  mallet. The mallet's force and the pitch aren't part of any proof.
+  first 20 ms, once the mallet has left, are within 4% of the exact solution. The mallet's force and
+  the pitch aren't part of any proof.
 - The WAV file opens in Python's reader. A crash or a failing disk leaves the old sound file or the
   new one, and Ctrl-C leaves no unfinished file beside it.
 

@@ -1,0 +1,87 @@
+#!/usr/bin/env python3
+# Compares a rectangle's sound with the exact solution of the wave equation, which is a sum over its
+# modes. The claims take the mallet, the scale and the coefficients from the code, so this is what
+# checks those.
+import cmath
+import math
+import os
+import struct
+import subprocess
+
+RATE = 44100
+DENSITY = 0.26
+
+# A mallet's radius in meters, and the number of samples that it touches the skin for.
+MALLETS = {"hard": (0.008, 26), "medium": (0.015, 66), "soft": (0.03, 176)}
+
+# Its marks span 127 columns and 32 rows, so these two places fall exactly on cells.
+DRAWING = "#" * 128 + "\n" + ("#" + " " * 126 + "#\n") * 31 + "#" * 128
+STRIKE, PICKUP = (40 / 127, 38 / 64), (90 / 127, 20 / 64)
+
+
+def bump(x):
+    return math.cos(math.pi * x / 2) ** 2
+
+
+def integral(f):
+    """From 0 to 1."""
+    return sum(f((at + 0.5) / 64) for at in range(64)) / 64
+
+
+def bessel(x):
+    return integral(lambda turn: math.cos(x * math.sin(math.pi * turn)))
+
+
+def shape_at(place, m, n):
+    return math.sin(m * math.pi * place[0]) * math.sin(n * math.pi * place[1])
+
+
+def exact_sound(size, tension, damping, mallet, times):
+    """The pickup's velocity once the mallet has left, in no particular unit."""
+    radius, contact = MALLETS[mallet]
+    modes = []
+    for m in range(1, 31):
+        for n in range(1, 16):
+            wavenumber = math.pi / size * math.hypot(m, n * 127 / 64)
+            decay = damping * (1 + (wavenumber * size / (6 * math.pi)) ** 2)
+            pole = complex(-decay, math.sqrt(tension / DENSITY * wavenumber**2 - decay**2))
+            patch = integral(lambda r: r * bump(r) * bessel(wavenumber * radius * r))
+            push = integral(lambda t: bump(2 * t - 1) * cmath.exp(-pole * t * contact / RATE))
+            reach = shape_at(STRIKE, m, n) * shape_at(PICKUP, m, n)
+            modes.append((reach * patch * push * pole / pole.imag, pole))
+
+    return [sum((weight * cmath.exp(pole * t)).imag for weight, pole in modes) for t in times]
+
+
+def normalized(samples):
+    length = math.hypot(*samples)
+    return [sample / length for sample in samples]
+
+
+# The last number is the steps to a sample. The mallet's width matters most on a slack skin.
+for size, tension, damping, mallet, steps in [
+    (0.5, 2000, 3, "medium", 1),
+    (0.5, 2000, 100, "medium", 2),
+    (1.0, 15000, 30, "hard", 2),
+    (0.5, 10000, 0, "soft", 2),
+    (0.2, 12000, 60, "hard", 5),
+    (0.2, 100, 30, "soft", 1),
+    (0.15, 100, 30, "medium", 1),
+    (0.1, 100, 100, "hard", 2),
+]:
+    command = [os.environ["PROGRAM"], "play", "-", "-o", "-", "--seconds", "0.02"]
+    command += f"--size {size} --tension {tension} --damping {damping} --mallet {mallet}".split()
+    for option, (across, down) in [("--strike", STRIKE), ("--pickup", PICKUP)]:
+        command += [option, f"{100 * across},{100 * down}"]
+
+    sound = subprocess.run(command, input=DRAWING.encode(), stdout=subprocess.PIPE, check=True)
+    heard = struct.unpack("<882h", sound.stdout[44:])
+
+    # A sample is the mean of its steps, so it's heard at the mean of their times.
+    _, first = MALLETS[mallet]
+    times = [(at + (steps + 1) / (2 * steps)) / RATE for at in range(first, len(heard))]
+    exact = exact_sound(size, tension, damping, mallet, times)
+
+    # The margin is for short ripples, which travel a little slowly on a grid.
+    error = math.dist(normalized(heard[first:]), normalized(exact))
+    assert error < 0.04, (command, error)
