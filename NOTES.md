@@ -10,7 +10,7 @@
   a thin ring plays the disk inside it. That suits a rim drawn with a double line. The alternative is
   never to choose a hole by default.
 - Should tones above 22,050 Hz be filtered out? A sample is the mean of its steps, which lets some of
-  them through at a false, lower pitch. The tightest strip of 100 × 5 mm rings near 15 kHz, about 50 dB
+  them through at a false, lower pitch. The tightest strip of 100 × 5 mm rings near 11 kHz, about 50 dB
   below the strike, where it should be silent. A filter would change every sound that takes several
   steps to a sample.
 - Should a recording that hears nothing be refused? If it ends before the wave reaches the pickup, or
