@@ -1,31 +1,26 @@
 # Notes
 
 ## Open questions
-- SPEC.md says that any accepted settings keep the simulation stable, but not whether to refuse
-  the others. A skin that's too tight or too small for one step per sample isn't refused: it takes
-  several shorter steps per sample, and so longer to compute.
-- SPEC.md gives no units or ranges. They're those of real drums, with room on both sides, because
-  the stability condition is worked out for a range of 32-bit floats.
-- Is the inside of a hole a drum? Any enclosed area can be struck, and the default is the largest, so
-  a thin ring plays the disk inside it. That suits a rim drawn with a double line. The alternative is
-  never to choose a hole by default.
-- Should tones above 22,050 Hz be filtered out? A sample is the mean of its steps, which lets some of
-  them through at a false, lower pitch. The tightest strip of 100 × 5 mm rings near 11 kHz, about 50 dB
-  below the strike, where it should be silent. A filter would change every sound that takes several
-  steps to a sample.
-- Should a recording that hears nothing be refused? If it ends before the wave reaches the pickup, or
-  the wave dies on the way, the file is silent and the run succeeds.
-- Should `-o -` check where standard output goes? It doesn't, so the shell's `>> drawing` adds the
-  sound to the drawing. A check couldn't stop `> drawing`, which empties it before the run starts.
+- Do tones ring as one through a chain? If each is within a millionth of the next, they all show one
+  joint level, even where the first and the last are further apart.
+- What's the top of the first tone's range? The pitch drops a little wherever more tension takes one
+  more step to a sample, so at a few sizes it's highest just short of 20000. The range is taken to
+  end there, so that no note that the drum can play is refused.
+- Should `tones` say when none of the listed tones can be heard? If a long, narrow neck cuts the strike
+  or the pickup off from all of them, the loudest still shows `0`, and the levels mean little.
 
 ## Rules that must always hold
 1. The rim, and everything outside it, never moves.
-2. No settings that the tool accepts make the simulation blow up.
+2. No settings that the tool accepts, a note among them, make the simulation blow up.
 3. A damped drum fades toward silence.
 4. The vector code gives exactly the samples of the plain cell-by-cell version.
 5. The drum that I hear is the one that I drew, at the pitch that physics gives it.
 6. The sound file opens in an ordinary player, and never clips.
 7. My drawing is never overwritten, and a run that fails leaves no half-written sound.
+8. The list of tones is true to the sound, for any shape and settings: each tone is within a cent of
+   where the undamped drum rings, and no mode below the last one listed is missing or made up.
+9. With `--note`, the first tone is within a cent of my note, and the sound has exactly the bytes that
+   `--tension` gives with the printed number.
 
 ## Other rules
 - The rim runs through the middle of each mark. Every mark counts toward the drawing's size, so a
@@ -45,3 +40,9 @@
   in could be from any file, so then only a WAV file or an empty one is replaced.
 - Ctrl-C, SIGTERM or a hangup during a save removes the unfinished file. A harder kill or a power cut
   can leave it, hidden beside the output, until the next save to that name.
+- A note's name is a capital from A to G, at most one `#` or `b`, and an octave. The octave is the
+  letter's, so `B#3` is `C4`.
+- The nearest tension for a note is measured in hertz, and of two that are as near, it's the lower.
+- Limits apply before rounding. A level of -60.2 dB is `-`, and a range that's printed as ending at
+  392.23 Hz may stop just short of that note.
+- With no tones to list, `tones` still prints the tension and the heading.

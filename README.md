@@ -45,6 +45,15 @@ ring. `--show` sketches the skin that was chosen.
 It exits with 1 if the drawing, the strike or the pickup won't do, with 2 for a wrong option or a
 drawing that can't be read or might be overwritten, and with 3 if the sound can't be written.
 
+## Limits
+
+- Tones above 22,050 Hz aren't filtered out, and some come through at a false, lower pitch. The
+  tightest strip of 100 × 5 mm rings near 11 kHz, about 50 dB below the strike.
+- A recording that hears nothing still succeeds. If it ends before the wave reaches the pickup, or the
+  wave dies on the way, the file is silent.
+- Where standard output goes isn't checked, so the shell's `>> drawing` adds to your drawing, and
+  `> drawing` empties it.
+
 ## How it works
 
 The skin is an ideal membrane of 0.26 kg/m², like a polyester head, with no shell and no air around
