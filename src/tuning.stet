@@ -11,6 +11,9 @@ import ./grid
 
 pub const sample_rate = 44_100
 
+// A sound can only hold the pitches under this, in hertz.
+pub const pitch_limit = F64(sample_rate) / 2.0
+
 // In kilograms per square meter. This is a usual polyester drumhead, about 0.19 mm thick.
 const density = 0.26
 
