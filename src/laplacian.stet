@@ -10,8 +10,9 @@ import ./grid { Cell, Mask, side }
 // A part of the skin that has no more cells than this isn't cut again.
 const smallest_part = 12
 
-// Dividing by a smaller pivot would magnify the rounding too much.
-const least_pivot = 1e-8
+// Dividing by a smaller pivot would magnify the rounding too much. This has to stay far below the
+// resolution in modes.stet, or every shift in a narrow range could be refused.
+const least_pivot = 1e-10
 
 // A vector has one value for each of `cells`, and the other lists hold positions in that one.
 pub type Laplacian {
