@@ -5,6 +5,7 @@ import math { pi }
 import ./fast { Sheet }
 import ./grid { Cell, Mask }
 import ./layout { Layout }
+import ./modes { Mode }
 import ./skin { Skin }
 import ./tape { Tape }
 import ./tuning { Step, Tuning, sample_rate }
@@ -145,6 +146,26 @@ fn Drum.play(self, edit head: Head, steps_taken: Size, edit heard: [F32]) {
   }
 
   head.run(step, @layout.pickup, edit heard[pushes..])
+}
+
+// A mode's amplitude in an undamped drum's samples, once the mallet has left. It has a sign, so
+// that the amplitudes of modes with one frequency can be added.
+pub fn Drum.amplitude_of(self, mode: Mode) -> F64 {
+  turn = @tuning.turn_of(mode.curvature)
+
+  // The force dies away just as it swelled, so the sines about its middle cancel.
+  contact_steps = F64(@contact_steps())
+  var impulse = 0.0
+  for time in 0..@contact_steps() {
+    from_middle = F64(time) + 0.5 - contact_steps / 2.0
+    impulse += force_at(F64(time), contact_steps) * (turn * from_middle).cos()
+  }
+
+  // A push sets the velocity half a step before its crest, and a sample is the mean of its steps.
+  crest = impulse / (turn / 2.0).cos()
+  steps = F64(@tuning.steps_per_sample())
+  sampled = crest * (steps * turn / 2.0).sin() / (steps * (turn / 2.0).sin())
+  sampled * @patch().sum(((cell, share)) => share * mode.shape[cell]) * mode.shape[@layout.pickup]
 }
 
 fn Drum.contact_steps(self) -> Int {

@@ -123,3 +123,15 @@ pub fn Tuning.step(self) -> Step {
     coupling: F32(friction + stiffness),
   }
 }
+
+// The angle that a mode turns through in one step, if the skin is undamped. Its matrix then has a
+// determinant of 1, and a trace of twice this angle's cosine.
+pub fn Tuning.turn_of(self, curvature: F64) -> F64 {
+  require @damping == 0.0
+
+  2.0 * ((F64(@step().coupling) * curvature).sqrt() / 2.0).asin()
+}
+
+pub fn Tuning.hertz_of(self, curvature: F64) -> F64 {
+  @turn_of(curvature) / tau * F64(sample_rate * @steps_per_sample())
+}
