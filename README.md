@@ -45,6 +45,26 @@ ring. `--show` sketches the skin that was chosen.
 It exits with 1 if the drawing, the strike or the pickup won't do, with 2 for a wrong option or a
 drawing that can't be read or might be overwritten, and with 3 if the sound can't be written.
 
+## Listing the tones
+
+    $ out/drum shape square | out/drum tones - --strike 30,40 --count 4
+    tension 2000.0 N/m
+    tone    Hz      ratio   note    cents   dB
+    1       124.03  1.000   B2      +8      -5
+    2       196.11  1.581   G3      +1      0
+    3       196.11  1.581   G3      +1      0
+    4       248.06  2.000   B3      +8      -11
+
+`tones` prints the lowest tones of the sound that `play --damping 0` writes, with tabs between the
+fields. It has `play`'s exit codes, and its options apart from `-o`, `--damping`, `--seconds` and
+`--plain`. `--count N` asks for 1 to 40 tones, or 8 by default. Those of 22,050 Hz or more aren't
+listed, so a tiny skin may have fewer, or none.
+
+`ratio` is against the first tone. `note` is the nearest in equal temperament, with A4 at 440 Hz, and
+`cents` is the distance from it. `dB` is the level once the mallet has left, against the loudest tone
+listed, or `-` below -60. Every mode has a line, even if the strike doesn't stir it. Tones that are less
+than a millionth apart ring as one, and each shows their joint level.
+
 ## Limits
 
 - Tones above 22,050 Hz aren't filtered out, and some come through at a false, lower pitch. The
@@ -53,6 +73,8 @@ drawing that can't be read or might be overwritten, and with 3 if the sound can'
   wave dies on the way, the file is silent.
 - Where standard output goes isn't checked, so the shell's `>> drawing` adds to your drawing, and
   `> drawing` empties it.
+- The loudest tone listed shows `0` dB, however faint it is. If a long, narrow neck or too soft a
+  mallet leaves every listed tone too faint for the sound file to hold, their levels mean little.
 
 ## How it works
 

@@ -5,28 +5,43 @@ import sockets
 import system
 import ./drawing
 import ./drum { Drum, Mallet }
-import ./layout { Point }
+import ./layout { Layout, Point }
 import ./shapes { Shape }
 import ./sketch
+import ./tones
 import ./tuning { Damping, Meters, Tension, Tuning, sample_rate }
 import ./wav
+
+const usual_tension = 2000.0
+const usual_size = 0.5
 
 // Turns a drawn outline into the sound of a drum with that shape.
 type Command =
   | play(drawing: cli.FileOrDash, Play)  // strike the drum in a drawing, and write its sound
+  | tones(drawing: cli.FileOrDash, Tones)  // list the lowest tones of the drum in a drawing
   | shape(name: Shape)  // print a circle, square, triangle, star, kidney, heart or ring
 
 data Play {
   out: cli.FileOrDash,  // the WAV file to write
   strike: Point?,  // where to strike, in percent across and down the drawing
   pickup: Point?,  // where to listen, if not at the strike point
-  tension: Tension = 2000.0,  // in newtons per meter, from 100 to 20000
+  tension: Tension = usual_tension,  // in newtons per meter, from 100 to 20000
   damping: Damping = 3.0,  // the sound falls by 1/e this many times a second: 0, or 0.1 to 100
-  size: Meters = 0.5,  // the drum's longer side in meters, from 0.1 to 2
+  size: Meters = usual_size,  // the drum's longer side in meters, from 0.1 to 2
   mallet: Mallet = :medium,  // a softer one stirs fewer overtones
   seconds: Seconds = 2.0,  // how long to record
   show: Bool,  // sketch the skin, the strike (X) and the pickup (O) on standard error
   plain: Bool,  // use the slow cell-by-cell code, which gives the same sound
+}
+
+data Tones {
+  strike: Point?,  // where to strike, in percent across and down the drawing
+  pickup: Point?,  // where to listen, if not at the strike point
+  tension: Tension = usual_tension,  // in newtons per meter, from 100 to 20000
+  size: Meters = usual_size,  // the drum's longer side in meters, from 0.1 to 2
+  mallet: Mallet = :medium,  // a softer one stirs fewer overtones
+  count: tones.Count = 8,  // how many tones to list
+  show: Bool,  // sketch the skin, the strike (X) and the pickup (O) on standard error
 }
 
 // A WAV file holds about 13 and a half hours.
@@ -38,6 +53,10 @@ Play is cli.Cli {
   out as "-o --out FILE", strike as "--strike X,Y", pickup as "--pickup X,Y", mallet as "--mallet"
 }
 
+Tones is cli.Cli {
+  strike as "--strike X,Y", pickup as "--pickup X,Y", mallet as "--mallet"
+}
+
 table Exit    | code: u8 {
   bad_drawing | 1
   bad_request | 2
@@ -46,7 +65,7 @@ table Exit    | code: u8 {
 
 type Failure { exit: Exit, message: Text }
 
-// The sound is all that's ever written, and only where `protect_drawing` has just allowed it.
+// The sound is all that's ever saved, and only where `protect_drawing` has just allowed it.
 claim never uses files except [files.read, save_sound]
 
 claim before save_sound(_, _, _, out) {
@@ -65,6 +84,7 @@ fn main() -> u8 {
 fn run(command: Command) {
   match command {
     :play(input, options) => play(input.path(), options)
+    :tones(input, options) => list_tones(input.path(), options)
     :shape(shape) => Console.print(shape.drawing().trim_end())
   }
 }
@@ -76,14 +96,31 @@ fn play(input: Path?, options: Play) {
     protect_drawing(source.origin, path) catch io.Error(e) { fail cannot_write(e) }
   }
 
-  text = source.bytes.utf8()
-    else fail Failure { exit: :bad_drawing, message: "the drawing isn't UTF-8 text" }
-  drum = build_drum(text, options) catch e { fail Failure { exit: :bad_drawing, message: "{e}" } }
-  if options.show { io.print_error(sketch.of(drum.layout)) }
+  drum = Drum {
+    layout: source.lay_out(options.strike, options.pickup, options.show),
+    tuning: Tuning { size: options.size, tension: options.tension, damping: options.damping },
+    mallet: options.mallet,
+  }
 
   sample_count = (options.seconds * F64(sample_rate)).round().to_int() else panic("it's in range")
   save_sound(drum, sample_count, options.plain, out) catch e { fail cannot_write(e) }
 }
+
+fn list_tones(input: Path?, options: Tones) {
+  source = read_source(input) catch e { fail Failure { exit: :bad_request, message: "{e}" } }
+  drum = Drum {
+    layout: source.lay_out(options.strike, options.pickup, options.show),
+    tuning: Tuning { size: options.size, tension: options.tension, damping: 0.0 },
+    mallet: options.mallet,
+  }
+
+  listing = tones.table_of(tones.of(drum, options.count))
+  io.with_stdout(add => add("{tension_line(drum.tuning.tension)}\n{listing}")) catch e {
+    fail Failure { exit: :output_lost, message: "couldn't print the tones: {e}" }
+  }
+}
+
+fn tension_line(tension: Tension) -> Text { "tension {tension.to_fixed(1)} N/m" }
 
 fn cannot_write(cause: io.Error) -> Failure {
   Failure { exit: :output_lost, message: "couldn't write the sound: {cause}" }
@@ -144,11 +181,14 @@ fn holds_a_sound(path: Path) -> Bool {
   io.open(path).read_exact(0, wav.header_size) is some(start) and wav.is_header(start)
 }
 
-fn build_drum(text: Str, options: Play) -> Drum {
-  outline = drawing.trace_outline(text)
-  Drum {
-    layout: layout.lay_out(outline, options.strike, options.pickup),
-    tuning: Tuning { size: options.size, tension: options.tension, damping: options.damping },
-    mallet: options.mallet,
+fn Source.lay_out(self, strike: Point?, pickup: Point?, shows_sketch: Bool) -> Layout {
+  text = @bytes.utf8()
+    else fail Failure { exit: :bad_drawing, message: "the drawing isn't UTF-8 text" }
+  placed = layout.lay_out(drawing.trace_outline(text), strike, pickup) catch e {
+    fail Failure { exit: :bad_drawing, message: "{e}" }
   }
+
+  if shows_sketch { io.print_error(sketch.of(placed)) }
+
+  placed
 }

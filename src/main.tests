@@ -132,3 +132,53 @@ test "--show sketches the drum on standard error" with scenarios {
     expect result == CommandResult { stderr: dots.repeat(3) + marks + dots.repeat(2) }
   })
 }
+
+// Its long wall sets the scale, which leaves a skin of 2 × 3 cells.
+const speck = "{"#".repeat(128)}\n#  #\n####\n"
+const heading = "tone\tHz\tratio\tnote\tcents\tdB\n"
+
+test "tones lists what a tiny skin has under 22,050 Hz, even if that's nothing" with scenarios {
+  (size, lines) = each(
+    ("0.15", "1\t15211.38\t1.000\tA#9\t+34\t0\n2\t21376.40\t1.405\tE10\t+23\t-8\n"),
+    ("0.1", ""),
+  )
+
+  with_tool(() => {
+    expect run_command("tones - --strike 1,25 --size {size} --mallet hard", input: speck)
+      == CommandResult { stdout: "tension 2000.0 N/m\n{heading}{lines}" }
+  })
+}
+
+test "tones refuses and sketches just as play does" with scenarios {
+  arguments = each(
+    "missing",
+    "open",
+    "binary",
+    "strip --strike 0,50",
+    "strip --pickup 100,50",
+    "speck --show",
+  )
+
+  with_tool(() => {
+    write_file("open", "+-- --+\n|     |\n+-----+\n")
+    write_file("binary", [u8(0xff), 0xfe])
+    write_file("speck", speck)
+    listed = run_command("tones {arguments}")
+    played = run_command("play {arguments} -o out.wav --seconds 0.001")
+    expect listed.stderr != "" and listed.stderr == played.stderr
+    expect listed.exit_code == played.exit_code
+  })
+}
+
+test "tones refuses settings out of range, and those that only play has" with scenarios {
+  (option, message) = each(
+    ("--count 0", "from 1 to 40"),
+    ("--count 41", "from 1 to 40"),
+    ("--tension 99", "from 100 to 20000"),
+    ("--size 0", "from 0.1 to 2"),
+    ("--damping 3", "--damping"),
+    ("-o out.wav", "-o"),
+  )
+
+  with_tool(() => expect_refusal("tones strip {option}", 2, message))
+}

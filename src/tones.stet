@@ -1,7 +1,11 @@
 // Lists the lowest tones in an undamped drum's sound.
 import ./drum { Drum }
 import ./modes { Modes }
+import ./note
 import ./tuning { pitch_limit }
+
+// In decibels, against the loudest tone that's listed.
+const least_level = -60.0
 
 pub type Count = Int where 1 <= it <= 40, "has to be from 1 to 40"
 
@@ -40,4 +44,40 @@ fn joined(take tones: List<Tone>) -> List<Tone> {
   }
 
   tones
+}
+
+// A heading, and a line for each tone.
+pub fn table_of(tones: [Tone]) -> Text {
+  var text = "tone\tHz\tratio\tnote\tcents\tdB\n"
+  loudest = tones.map(tone => tone.amplitude).max() else return text
+  for index, tone in tones {
+    (name, cents) = note.nearest_to(tone.hertz)
+    fields = [
+      "{index + 1}",
+      tone.hertz.to_fixed(2),
+      (tone.hertz / tones[0].hertz).to_fixed(3),
+      name,
+      signed(whole(cents)),
+      level_of(tone.amplitude, loudest),
+    ]
+
+    text.add(fields.join("\t") + "\n")
+  }
+
+  text
+}
+
+fn level_of(amplitude: F64, loudest: F64) -> Text {
+  if amplitude == 0.0 { return "-" }
+
+  level = 20.0 * (amplitude / loudest).log10()
+  if level < least_level { "-" } else { "{whole(level)}" }
+}
+
+fn whole(number: F64) -> Int {
+  number.round().to_int() else panic("cents and levels are small")
+}
+
+fn signed(number: Int) -> Text {
+  if number < 0 { "{number}" } else { "+{number}" }
 }

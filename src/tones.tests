@@ -72,3 +72,18 @@ test "a tiny skin has only as many tones as cells, and none that's too high for 
   expect of(Drum { ..drum, tuning: Tuning { size, tension: 2000.0, damping: 0.0 } }, 8).size
     == count
 }
+
+test "a table rounds each field only as it's printed, and has no negative zero" {
+  tones = [(13.749, -0.4), (27.504, 0.0), (452.8, -59.9), (453.0, -60.1)].map(
+    ((hertz, level)) => Tone { hertz, amplitude: 3.0 * 10.0.pow(level / 20.0) }
+  )
+  expect table_of(tones).lines() == [
+    "tone\tHz\tratio\tnote\tcents\tdB",
+    "1\t13.75\t1.000\tA-1\t+0\t0",
+    "2\t27.50\t2.000\tA0\t+0\t0",
+    "3\t452.80\t32.933\tA4\t+50\t-60",
+    "4\t453.00\t32.948\tA#4\t-50\t-",
+  ]
+}
+
+expect table_of([Tone { hertz: 440.0, amplitude: 0.0 }]).ends_with("\tA4\t+0\t-\n")

@@ -47,5 +47,8 @@ ln -s loop loop
 expect_exit 3 "$PROGRAM" play square -o loop
 expect_text err "couldn't write the sound"
 
+expect_exit 3 sh -c '"$PROGRAM" tones square --count 1 > /dev/full'
+expect_text err "couldn't print the tones"
+
 expect_exit 0 "$PROGRAM" --help
 expect_text out usage
