@@ -1,0 +1,53 @@
+// Chooses the tension that brings a drum's first tone nearest to a note.
+import ./grid { Mask }
+import ./modes { Modes }
+import ./note { Note }
+import ./tuning { Meters, Tension, Tuning }
+
+// The range of tensions, in tenths of a newton per meter.
+const least_tenths = 1000
+const most_tenths = 200_000
+
+// The first tone goes from `lowest` to `highest`, in hertz.
+pub data OutOfRange { lowest: F64, highest: F64, is_too_low: Bool, size: Meters }
+
+pub OutOfRange is Shown {
+  fn text(self) -> Text {
+    range = "{@lowest.to_fixed(2)} to {@highest.to_fixed(2)} Hz"
+    (change, toward) = if @is_too_low { ("larger", F64.infinity()) } else { ("smaller", 0.0) }
+    has_room = Meters.of(@size.nextafter(toward)) is not none
+    caveat = if has_room { "" } else { ", but {@size} is the limit" }
+    "--note is outside the first tone's range of {range}. A {change} --size would help{caveat}"
+  }
+}
+
+pub fn tension_for(note: Note, mask: Mask, size: Meters) -> Tension {
+  var modes = Modes.of(mask)
+  first = modes.next() else panic("a skin has the cell that's struck")
+  nearest_tension(note.hertz, first.curvature, size)
+}
+
+// This tries every tension, since the pitch doesn't always rise with it. It drops a little wherever
+// a sample takes one more step.
+fn nearest_tension(hertz: F64, curvature: F64, size: Meters) -> Tension {
+  var lowest = pitch_at(least_tenths, curvature, size), highest = lowest
+  var best = least_tenths, best_pitch = lowest
+  for tenths in least_tenths..most_tenths + 1 {
+    pitch = pitch_at(tenths, curvature, size)
+    if pitch < lowest { lowest = pitch }
+    if pitch > highest { highest = pitch }
+    if (pitch - hertz).abs() < (best_pitch - hertz).abs() { (best, best_pitch) = (tenths, pitch) }
+  }
+
+  if hertz < lowest or hertz > highest {
+    fail OutOfRange { lowest, highest, is_too_low: hertz < lowest, size }
+  }
+
+  tension_of(best)
+}
+
+fn tension_of(tenths: Int) -> Tension { F64(tenths) / 10.0 }
+
+fn pitch_at(tenths: Int, curvature: F64, size: Meters) -> F64 {
+  Tuning { size, tension: tension_of(tenths), damping: 0.0 }.hertz_of(curvature)
+}
