@@ -1,7 +1,7 @@
 # drum
 
 Hear a drum of any shape. `drum` reads an outline from a text file, simulates a skin stretched over
-it, strikes it, and writes a WAV file.
+it, strikes it, and writes a WAV file. It can also list the drum's tones, and tune it to a note.
 
     stet build -o out/drum
     out/drum shape star > star.txt
@@ -35,6 +35,7 @@ ring. `--show` sketches the skin that was chosen.
 | `--strike X,Y` | off center, in the largest area | Where to strike, in percent across and down the drawing |
 | `--pickup X,Y` | the strike point | Where to listen |
 | `--tension N` | 2000 | Newtons per meter, from 100 to 20000. Four times as much is an octave higher |
+| `--note NOTE` | | Choose the tension that gives this first tone, in place of `--tension` |
 | `--damping N` | 3 | How fast the sound dies: 0, or from 0.1 to 100. Low tones fall 60 dB in about 7/N seconds, and overtones sooner. A slack drum that's too damped to swing settles more slowly |
 | `--size N` | 0.5 | The drum's longer side in meters, from 0.1 to 2 |
 | `--mallet NAME` | `medium` | `hard`, `medium` or `soft` |
@@ -42,8 +43,9 @@ ring. `--show` sketches the skin that was chosen.
 | `--show` | | Sketch the skin, the strike (X) and the pickup (O) |
 | `--plain` | | Use the cell-by-cell code, which writes the same bytes more slowly |
 
-It exits with 1 if the drawing, the strike or the pickup won't do, with 2 for a wrong option or a
-drawing that can't be read or might be overwritten, and with 3 if the sound can't be written.
+It exits with 1 if the drawing, the strike or the pickup won't do, with 2 for a wrong option, a note
+out of range or a drawing that can't be read or might be overwritten, and with 3 if the sound can't be
+written.
 
 ## Listing the tones
 
@@ -64,6 +66,19 @@ listed, so a tiny skin may have fewer, or none.
 `cents` is the distance from it. `dB` is the level once the mallet has left, against the loudest tone
 listed, or `-` below -60. Every mode has a line, even if the strike doesn't stir it. Tones that are less
 than a millionth apart ring as one, and each shows their joint level.
+
+## Tuning to a note
+
+    $ out/drum shape square | out/drum play - -o tuned.wav --note F#2
+    tension 1112.3 N/m
+
+`play` and `tones` both take `--note`, with a name such as `A2`, `F#3` or `Bb-1`, or a number of hertz.
+It chooses the tension, in whole tenths of a newton per meter, that brings the first tone nearest,
+which is within a cent. `play` prints it on standard error, and `--tension` with that number writes the
+same bytes. A note that no tension from 100 to 20000 reaches is refused, with the range that the drum
+has, and whether a larger or a smaller `--size` would help.
+
+The tension is chosen for an undamped drum. Heavy damping shifts the pitch, most of all a low one.
 
 ## Limits
 

@@ -6,9 +6,11 @@ import system
 import ./drawing
 import ./drum { Drum, Mallet }
 import ./layout { Layout, Point }
+import ./note { Note }
 import ./shapes { Shape }
 import ./sketch
 import ./tones
+import ./tuner
 import ./tuning { Damping, Meters, Tension, Tuning, sample_rate }
 import ./wav
 
@@ -25,24 +27,26 @@ data Play {
   out: cli.FileOrDash,  // the WAV file to write
   strike: Point?,  // where to strike, in percent across and down the drawing
   pickup: Point?,  // where to listen, if not at the strike point
-  tension: Tension = usual_tension,  // in newtons per meter, from 100 to 20000
+  tension: Tension?,  // in newtons per meter, from 100 to 20000 (2000 by default)
+  note: Note?,  // choose the tension that gives this first tone, such as A2, F#3 or 110 (in Hz)
   damping: Damping = 3.0,  // the sound falls by 1/e this many times a second: 0, or 0.1 to 100
   size: Meters = usual_size,  // the drum's longer side in meters, from 0.1 to 2
   mallet: Mallet = :medium,  // a softer one stirs fewer overtones
   seconds: Seconds = 2.0,  // how long to record
   show: Bool,  // sketch the skin, the strike (X) and the pickup (O) on standard error
   plain: Bool,  // use the slow cell-by-cell code, which gives the same sound
-}
+} where tension is none or note is none, "give --note or --tension, but not both"
 
 data Tones {
   strike: Point?,  // where to strike, in percent across and down the drawing
   pickup: Point?,  // where to listen, if not at the strike point
-  tension: Tension = usual_tension,  // in newtons per meter, from 100 to 20000
+  tension: Tension?,  // in newtons per meter, from 100 to 20000 (2000 by default)
+  note: Note?,  // choose the tension that gives this first tone, such as A2, F#3 or 110 (in Hz)
   size: Meters = usual_size,  // the drum's longer side in meters, from 0.1 to 2
   mallet: Mallet = :medium,  // a softer one stirs fewer overtones
   count: tones.Count = 8,  // how many tones to list
   show: Bool,  // sketch the skin, the strike (X) and the pickup (O) on standard error
-}
+} where tension is none or note is none, "give --note or --tension, but not both"
 
 // A WAV file holds about 13 and a half hours.
 type Seconds = F64 where 0.001 <= it <= 48_000.0, "has to be from 0.001 to 48000"
@@ -50,11 +54,15 @@ type Seconds = F64 where 0.001 <= it <= 48_000.0, "has to be from 0.001 to 48000
 Command is cli.Cli
 
 Play is cli.Cli {
-  out as "-o --out FILE", strike as "--strike X,Y", pickup as "--pickup X,Y", mallet as "--mallet"
+  out as "-o --out FILE",
+  strike as "--strike X,Y",
+  pickup as "--pickup X,Y",
+  note as "--note NOTE",
+  mallet as "--mallet"
 }
 
 Tones is cli.Cli {
-  strike as "--strike X,Y", pickup as "--pickup X,Y", mallet as "--mallet"
+  strike as "--strike X,Y", pickup as "--pickup X,Y", note as "--note NOTE", mallet as "--mallet"
 }
 
 table Exit    | code: u8 {
@@ -96,9 +104,13 @@ fn play(input: Path?, options: Play) {
     protect_drawing(source.origin, path) catch io.Error(e) { fail cannot_write(e) }
   }
 
+  placed = source.lay_out(options.strike, options.pickup, options.show)
+  tension = choose_tension(options.tension, options.note, placed, options.size)
+  if options.note is not none { io.print_error(tension_line(tension)) }
+
   drum = Drum {
-    layout: source.lay_out(options.strike, options.pickup, options.show),
-    tuning: Tuning { size: options.size, tension: options.tension, damping: options.damping },
+    layout: placed,
+    tuning: Tuning { size: options.size, tension, damping: options.damping },
     mallet: options.mallet,
   }
 
@@ -108,15 +120,24 @@ fn play(input: Path?, options: Play) {
 
 fn list_tones(input: Path?, options: Tones) {
   source = read_source(input) catch e { fail Failure { exit: :bad_request, message: "{e}" } }
+  placed = source.lay_out(options.strike, options.pickup, options.show)
+  tension = choose_tension(options.tension, options.note, placed, options.size)
   drum = Drum {
-    layout: source.lay_out(options.strike, options.pickup, options.show),
-    tuning: Tuning { size: options.size, tension: options.tension, damping: 0.0 },
+    layout: placed,
+    tuning: Tuning { size: options.size, tension, damping: 0.0 },
     mallet: options.mallet,
   }
 
   listing = tones.table_of(tones.of(drum, options.count))
-  io.with_stdout(add => add("{tension_line(drum.tuning.tension)}\n{listing}")) catch e {
+  io.with_stdout(add => add("{tension_line(tension)}\n{listing}")) catch e {
     fail Failure { exit: :output_lost, message: "couldn't print the tones: {e}" }
+  }
+}
+
+fn choose_tension(given: Tension?, wanted: Note?, placed: Layout, size: Meters) -> Tension {
+  target = wanted else return given else usual_tension
+  tuner.tension_for(target, placed.mask, size) catch e {
+    fail Failure { exit: :bad_request, message: "{e}" }
   }
 }
 

@@ -182,3 +182,40 @@ test "tones refuses settings out of range, and those that only play has" with sc
 
   with_tool(() => expect_refusal("tones strip {option}", 2, message))
 }
+
+test "--note gives the bytes of the tension that it prints, whatever the damping" with scenarios {
+  options = "--size 2 --damping {each(0, 100)} --seconds 0.005"
+  with_tool(() => {
+    write_file("speck", speck)
+    listed = run_command("tones speck --size 2 --note A5 --count 1").stdout
+    [_, tension, ..] = listed.words().list() else panic("nothing was printed")
+    expect listed.contains("\tA5\t+0\t")
+    expect run_command("play speck -o note.wav --note A5 {options}")
+      == CommandResult { stderr: "tension {tension} N/m\n" }
+    expect run_command("play speck -o out.wav --tension {tension} {options}") == CommandResult {}
+    expect read_file_bytes("note.wav") == read_file_bytes("out.wav")
+  })
+}
+
+test "every tension that a note can choose is read back exactly as it's printed" {
+  for tenths in 1000..=200_000 {
+    tension = F64(tenths) / 10.0
+    expect tension_line(tension).words().get(1)?.to_float() == tension
+  }
+}
+
+test "a note that's wrong, out of range or given with a tension is refused" with scenarios {
+  command = each("play speck -o out.wav", "tones speck")
+  (options, message) = each(
+    ("--note H2", "has to be a name such as A2"),
+    ("--note 0", "above 0 and under 22050 Hz"),
+    ("--note B7 --tension 2000", "--note or --tension"),
+    ("--note A2", "A larger --size would help"),
+    ("--note E10", "A smaller --size would help"),
+  )
+
+  with_tool(() => {
+    write_file("speck", speck)
+    expect_refusal("{command} {options}", 2, message)
+  })
+}
