@@ -1,8 +1,13 @@
 #!/usr/bin/env python3
 # Lists the tones of full-size skins, and tunes them.
+import cmath
+import math
 import os
+import struct
 import subprocess
 
+RATE = 44100
+CENT = 2 ** (1 / 1200)
 SQUARE = "#####\n#   #\n#####\n"
 
 
@@ -86,3 +91,71 @@ with open("tuned.wav", "rb") as sound:
 refused = run("play", SQUARE, "-o - --note A4")
 assert (refused.returncode, refused.stdout) == (2, b""), refused
 assert b"27.73 to 392.23 Hz. A smaller --size" in refused.stderr, refused
+
+
+def tones_of(drawing, options):
+    """Returns each tone's pitch, and its level or None."""
+    rows = [line.split("\t") for line in output_of("tones", drawing, options).decode().splitlines()]
+    return [(float(row[1]), None if row[5] == "-" else int(row[5])) for row in rows[2:]]
+
+
+# The most tones of the largest skin, whose modes on a grid are known exactly.
+sines = [math.sin(math.pi * waves / 254) for waves in range(1, 127)]
+cells_per_step = math.sqrt(2000 / 0.26) * 127 / 0.5 / RATE
+turns = sorted(2 * math.asin(cells_per_step * math.hypot(a, b)) for a in sines for b in sines)
+for (hertz, _), turn in zip(tones_of(SQUARE, "--count 40"), turns[:40], strict=True):
+    assert abs(hertz - turn * RATE / math.tau) < 0.0051, hertz
+
+
+def strength(samples, hertz):
+    turn, total = cmath.exp(1j * math.tau * hertz / RATE), 0
+    for sample in samples:
+        total = total * turn + sample
+    return abs(total)
+
+
+def expect_tones_in_sound(drawing, options):
+    tones = tones_of(drawing, f"{options} --count 20")
+    sound = output_of("play", drawing, f"{options} -o - --damping 0 --seconds 1")
+    samples = struct.unpack(f"<{RATE}h", sound[44:])[200:]
+    tapered = [s * math.sin(math.pi * at / len(samples)) ** 4 for at, s in enumerate(samples)]
+
+    # One second can't tell apart tones that are a few hertz from each other.
+    clear = [
+        (hertz, level)
+        for hertz, level in tones[:-1]
+        if level is not None and not any(0 < abs(other - hertz) < 8 for other, _ in tones)
+    ]
+    assert len(clear) >= 4, (drawing, tones)
+
+    gains = []
+    for hertz, level in clear:
+        flat, exact, sharp = (strength(tapered, hertz * CENT**cents) for cents in (-1, 0, 1))
+        assert flat < exact > sharp, (drawing, hertz)
+        gains.append(20 * math.log10(exact) - level)
+
+    # Each level was rounded by up to half a decibel.
+    assert max(gains) - min(gains) < 1.05, (drawing, gains)
+
+
+for shape in ["circle", "square", "triangle", "star", "kidney", "heart", "ring"]:
+    drawing = subprocess.check_output([os.environ["PROGRAM"], "shape", shape], text=True)
+    pickup = "60,70" if shape == "triangle" else "70,50"
+    expect_tones_in_sound(drawing, f"--size 0.2 --note C5 --mallet hard --pickup {pickup}")
+
+
+# Sixteen like rooms, joined by passages one cell wide, have sixteen tones that ring as one.
+# In a drawing of 255 × 128, each row is one row of cells.
+def is_room(x, y):
+    across, down = (x - 1) % 26 - 21, (y - 1) % 26 - 21
+    return 0 < x < 126 and 0 < y < 126 and (min(across, down) >= 0 or 2 in (across, down))
+
+
+rooms = "\n".join(
+    "".join(" " if is_room((column + 1) // 2, row) else "#" for column in range(255))
+    for row in range(128)
+)
+options = "--strike 18,18.9 --size 1 --tension 200 --mallet hard"
+tones = tones_of(rooms, f"{options} --count 40")
+assert len(tones) == 40 and len(set(tones[:16])) == 1 and tones[16][0] > 1.4 * tones[0][0], tones
+expect_tones_in_sound(rooms, options)
