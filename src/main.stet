@@ -98,6 +98,9 @@ fn run(command: Command) {
 }
 
 fn play(input: Path?, options: Play) {
+  // A note that's refused writes nothing.
+  claim before save_sound(_, _, _, _) { choose_tension returned _ }
+
   source = read_source(input) catch e { fail Failure { exit: :bad_request, message: "{e}" } }
   out = options.out.path()
   if out is some(path) {
@@ -119,6 +122,8 @@ fn play(input: Path?, options: Play) {
 }
 
 fn list_tones(input: Path?, options: Tones) {
+  claim never uses files except [files.read]
+
   source = read_source(input) catch e { fail Failure { exit: :bad_request, message: "{e}" } }
   placed = source.lay_out(options.strike, options.pickup, options.show)
   tension = choose_tension(options.tension, options.note, placed, options.size)

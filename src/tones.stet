@@ -12,6 +12,8 @@ pub type Count = Int where 1 <= it <= 40, "has to be from 1 to 40"
 pub data Tone { hertz: F64, amplitude: F64 }
 
 pub fn of(drum: Drum, count: Count) -> List<Tone> {
+  claim result.size <= count and every tone in result { tone.hertz < pitch_limit }
+
   joined(separate_tones(drum, count)).first_items(count).filter(tone => tone.hertz < pitch_limit)
 }
 

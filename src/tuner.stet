@@ -8,6 +8,8 @@ import ./tuning { Meters, Tension, Tuning }
 const least_tenths = 1000
 const most_tenths = 200_000
 
+type Tenths = Int where least_tenths <= it <= most_tenths
+
 // The first tone goes from `lowest` to `highest`, in hertz.
 pub data OutOfRange { lowest: F64, highest: F64, is_too_low: Bool, size: Meters }
 
@@ -30,9 +32,35 @@ pub fn tension_for(note: Note, mask: Mask, size: Meters) -> Tension {
 // This tries every tension, since the pitch doesn't always rise with it. It drops a little wherever
 // a sample takes one more step.
 fn nearest_tension(hertz: F64, curvature: F64, size: Meters) -> Tension {
+  claim if succeeds {
+    any tenths in least_tenths..=most_tenths { result == tension_of(tenths) }
+  }
+
+  // No other tension is nearer.
+  claim if succeeds {
+    every other in least_tenths..=most_tenths {
+      not is_nearer(pitch_at(other, curvature, size), pitch_with(result, curvature, size), hertz)
+    }
+  }
+
+  // A note is only refused if no tension gets down to it, or none gets up to it.
+  claim every below in least_tenths..=most_tenths {
+    every above in least_tenths..=most_tenths {
+      if pitch_at(below, curvature, size) <= hertz <= pitch_at(above, curvature, size) { succeeds }
+    }
+  }
+
   var lowest = pitch_at(least_tenths, curvature, size), highest = lowest
   var best = least_tenths, best_pitch = lowest
   for tenths in least_tenths..most_tenths + 1 {
+    invariant least_tenths <= best <= most_tenths
+    invariant identical(best_pitch, pitch_at(best, curvature, size))
+    invariant every tried in least_tenths..tenths {
+      not is_nearer(pitch_at(tried, curvature, size), best_pitch, hertz)
+        and not (pitch_at(tried, curvature, size) < lowest)
+        and not (pitch_at(tried, curvature, size) > highest)
+    }
+
     pitch = pitch_at(tenths, curvature, size)
     if pitch < lowest { lowest = pitch }
     if pitch > highest { highest = pitch }
@@ -46,8 +74,16 @@ fn nearest_tension(hertz: F64, curvature: F64, size: Meters) -> Tension {
   tension_of(best)
 }
 
-fn tension_of(tenths: Int) -> Tension { F64(tenths) / 10.0 }
+fn tension_of(tenths: Tenths) -> Tension { F64(tenths) / 10.0 }
 
-fn pitch_at(tenths: Int, curvature: F64, size: Meters) -> F64 {
+fn pitch_at(tenths: Tenths, curvature: F64, size: Meters) -> F64 {
   Tuning { size, tension: tension_of(tenths), damping: 0.0 }.hertz_of(curvature)
+}
+
+spec fn pitch_with(tension: Tension, curvature: F64, size: Meters) -> F64 {
+  Tuning { size, tension, damping: 0.0 }.hertz_of(curvature)
+}
+
+spec fn is_nearer(pitch: F64, other: F64, hertz: F64) -> Bool {
+  (pitch - hertz).abs() < (other - hertz).abs()
 }
