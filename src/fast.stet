@@ -255,6 +255,8 @@ fn Job.run(self, charts: [Chart], tiling: Tiling, edit cells: [F32], edit heard:
   // Each thread has its own record of the pickup, which is zero where another had that row.
   count = heard.size
   var records = List.filled(tiles_per_phase * count, F32(0))
+
+  // The first phase takes up every row at time 0.
   proof first_phase_starts_the_run(@course, count)
   for phase in 0..count.ceil_div(tiling.depth) + 1 {
     // Each row is at the time where this phase takes it up.

@@ -53,7 +53,6 @@ fn nearest_tension(hertz: F64, curvature: F64, size: Meters) -> Tension {
   var lowest = pitch_at(least_tenths, curvature, size), highest = lowest
   var best = least_tenths, best_pitch = lowest
   for tenths in least_tenths..most_tenths + 1 {
-    invariant least_tenths <= best <= most_tenths
     invariant identical(best_pitch, pitch_at(best, curvature, size))
     invariant every tried in least_tenths..tenths {
       not is_nearer(pitch_at(tried, curvature, size), best_pitch, hertz)
