@@ -78,7 +78,9 @@ which is within a cent. `play` prints it on standard error, and `--tension` with
 same bytes. A note that no tension from 100 to 20000 reaches is refused, with the range that the drum
 has, and whether a larger or a smaller `--size` would help.
 
-The tension is chosen for an undamped drum. Heavy damping shifts the pitch, most of all a low one.
+The tension is chosen for an undamped drum. Heavy damping shifts the pitch, most of all a low one. On a
+skin that's under about a fifth of the drawing across, even light damping can shift it by a cent or
+more, at the few tensions where it takes one more step to a sample.
 
 ## Limits
 
@@ -104,6 +106,11 @@ four cores. To help it, src/placement.stet turns and slides the skin, src/tiling
 among threads, and src/chart.stet lists each thread's work. It stops once the skin has come to rest.
 src/motion.stet says what both do to one cell. src/tape.stet keeps the sound, packed, until it's
 written.
+
+`tones` and `--note` don't run the simulation. src/modes.stet finds the modes of the same grid, by
+counting how many lie below each guess, which src/laplacian.stet can tell. A mode's pitch and level
+then follow from the step and the mallet. Eight tones of a built-in shape take 0.2 to 1 s on one core,
+forty take up to 5 s, and `--note` adds up to 0.2 s.
 
 On four cores of a Xeon with AVX-512, two seconds of sound take about 0.1 s, or 2.2 s with `--plain`,
 and the smallest, tightest drum takes 1.3 s. Fifteen seconds take 3.5 MB of memory. One core is half
@@ -134,9 +141,14 @@ Proved:
   ripple of size 1 or less, one step of either engine's arithmetic applies that matrix, to within
   0.000003. The proof stops there. That any motion is a sum of such ripples is taken from the
   textbooks, and that rounding doesn't build up over many steps is only tested.
-- **Only the sound is ever written, and a file only after the check that it isn't the drawing.** That
-  the check gives the right answer is only tested: for the drawing's own name, links, standard input
-  and pipes.
+- **The sound is the only file that's ever written, and only after the check that it isn't the
+  drawing.** `tones` writes no file. That the check gives the right answer is only tested: for the
+  drawing's own name, links, standard input and pipes.
+- **The tension that's chosen for a note is a whole number of tenths from 100 to 20000, and no other
+  comes nearer.** So it meets the condition for stability, as any tension does. A note between two
+  tensions' pitches is never refused, and a refused one writes nothing. Working out each tension's
+  pitch, and refusing a note that's out of range, are only tested.
+- **No more tones are listed than were asked for, and none of 22,050 Hz or more.**
 
 Only tested:
 - No step adds energy to a full-size skin, beyond rounding, for generated settings, holes and
@@ -149,8 +161,14 @@ Only tested:
 - A square's first pitches are within 0.2% of theory, and the drawn circle's within 2%. A rectangle's
   first 20 ms, once the mallet has left, are within 4% of the exact solution. The mallet's force and
   the pitch aren't part of any proof.
+- The list of tones is true to the sound. All of a small skin's tones add up to its samples, for
+  generated holes and settings, and its modes are those that a plain method finds. For each built-in
+  shape, the tones that a second of sound can tell apart are in it, within a cent and a decibel.
+- With `--note`, the first tone is within a cent of the note, and the sound has the bytes that
+  `--tension` gives with the printed number.
 - The WAV file opens in Python's reader. A crash or a failing disk leaves the old sound file or the
   new one, and Ctrl-C leaves no unfinished file beside it.
 
 Checked on every run, which stops if it's false: the skin stays inside the grid's border, the layout
-that was chosen for the vector code has room for all of it, and no sample clips.
+that was chosen for the vector code has room for all of it, no sample clips, and each tone is a mode of
+the skin, at the pitch where the count of modes goes up.
