@@ -1,13 +1,7 @@
 # Notes
 
 ## Open questions
-- Do tones ring as one through a chain? If each is within a millionth of the next, they all show one
-  joint level, even where the first and the last are further apart.
-- What's the top of the first tone's range? The pitch drops a little wherever more tension takes one
-  more step to a sample, so at a few sizes it's highest just short of 20000. The range is taken to
-  end there, so that no note that the drum can play is refused.
-- Should `tones` say when none of the listed tones can be heard? If a long, narrow neck cuts the strike
-  or the pickup off from all of them, the loudest still shows `0`, and the levels mean little.
+None.
 
 ## Rules that must always hold
 1. The rim, and everything outside it, never moves.
@@ -21,6 +15,9 @@
    where the undamped drum rings, and no mode below the last one listed is missing or made up.
 9. With `--note`, the first tone is within a cent of my note, and the sound has exactly the bytes that
    `--tension` gives with the printed number.
+10. Without `--density`, or with 0.26, every sound and every list has the bytes that it had before
+    there was such an option, and takes no longer.
+11. Doubling both the density and the tension changes neither the sound nor its tones.
 
 ## Other rules
 - The rim runs through the middle of each mark. Every mark counts toward the drawing's size, so a
@@ -43,6 +40,11 @@
 - A note's name is a capital from A to G, at most one `#` or `b`, and an octave. The octave is the
   letter's, so `B#3` is `C4`.
 - The nearest tension for a note is measured in hertz, and of two that are as near, it's the lower.
+- The first tone's range goes from the lowest pitch that any tension gives to the highest. The pitch
+  drops a little wherever more tension takes one more step to a sample, so at a few sizes and
+  densities those aren't the pitches at 100 and 20000.
+- Tones ring as one through a chain. If each is within a millionth of the next, they all show one
+  joint level, even where the first and the last are further apart.
 - Limits apply before rounding. A level of -60.2 dB is `-`, and a range that's printed as ending at
   392.23 Hz may stop just short of that note.
 - With no tones to list, `tones` still prints the tension and the heading.
