@@ -17,7 +17,7 @@ fn brightness(samples: [F32]) -> F32 {
   math.dot(changes, changes) / math.dot(samples, samples)
 }
 
-const usual = Tuning { size: 0.5, tension: 2000.0, damping: 3.0 }
+const usual = Tuning { size: 0.5, density: 0.26, tension: 2000.0, damping: 3.0 }
 
 test "both engines record the same samples, at one step per sample and at two" {
   drum = small_drum(Tuning { ..usual, tension: each(2000.0, 5000.0) }, :hard)

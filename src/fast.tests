@@ -66,7 +66,7 @@ fn expect_same_as_plain(start: Skin, step: Step, pickup: Cell, steps: Size) {
   }
 }
 
-const usual_step = Tuning { size: 0.5, tension: 2000.0, damping: 3.0 }.step()
+const usual_step = Tuning { size: 0.5, density: 0.26, tension: 2000.0, damping: 3.0 }.step()
 const whole_grid: [Coordinate; 4] = [0, 0, side - 1, side - 1]
 
 type FewSteps = Int where 0 <= it <= 36

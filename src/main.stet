@@ -17,6 +17,9 @@ import ./wav
 const usual_tension = 2000.0
 const usual_size = 0.5
 
+// A polyester drumhead, about 0.19 mm thick.
+const usual_density = 0.26
+
 // Turns a drawn outline into the sound of a drum with that shape.
 type Command =
   | play(drawing: cli.FileOrDash, Play)  // strike the drum in a drawing, and write its sound
@@ -113,7 +116,12 @@ fn play(input: Path?, options: Play) {
 
   drum = Drum {
     layout: placed,
-    tuning: Tuning { size: options.size, tension, damping: options.damping },
+    tuning: Tuning {
+      size: options.size,
+      density: usual_density,
+      tension,
+      damping: options.damping,
+    },
     mallet: options.mallet,
   }
 
@@ -129,7 +137,7 @@ fn list_tones(input: Path?, options: Tones) {
   tension = choose_tension(options.tension, options.note, placed, options.size)
   drum = Drum {
     layout: placed,
-    tuning: Tuning { size: options.size, tension, damping: 0.0 },
+    tuning: Tuning { size: options.size, density: usual_density, tension, damping: 0.0 },
     mallet: options.mallet,
   }
 
@@ -141,7 +149,7 @@ fn list_tones(input: Path?, options: Tones) {
 
 fn choose_tension(given: Tension?, wanted: Note?, placed: Layout, size: Meters) -> Tension {
   target = wanted else return given else usual_tension
-  tuner.tension_for(target, placed.mask, size) catch e {
+  tuner.tension_for(target, placed.mask, size, usual_density) catch e {
     fail Failure { exit: :bad_request, message: "{e}" }
   }
 }

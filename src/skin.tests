@@ -28,7 +28,7 @@ test "a push on the rim does nothing" {
 
 test "a square's lowest mode follows the wave equation's exact solution" {
   // The square is 40 cells of 1 cm, and its waves go at 100 m/s.
-  step = Tuning { size: 1.27, tension: 2600.0, damping: 10.0 }.step()
+  step = Tuning { size: 1.27, density: 0.26, tension: 2600.0, damping: 10.0 }.step()
   var skin = square(40)
   for y in 1..40 {
     for x in 1..40 {

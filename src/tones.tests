@@ -3,13 +3,13 @@ import random
 import ./drum { Mallet }
 import ./grid { Cell, Mask }
 import ./layout { Layout }
-import ./tuning { Meters, Tension, Tuning, sample_rate }
+import ./tuning { Density, Meters, Tension, Tuning, sample_rate }
 import ./wav
 
 fn slack_drum(mask: Mask, strike: Cell, pickup: Cell) -> Drum {
   Drum {
     layout: Layout { mask, strike, pickup },
-    tuning: Tuning { size: 2.0, tension: 100.0, damping: 0.0 },
+    tuning: Tuning { size: 2.0, density: 0.26, tension: 100.0, damping: 0.0 },
     mallet: :hard,
   }
 }
@@ -17,6 +17,7 @@ fn slack_drum(mask: Mask, strike: Cell, pickup: Cell) -> Drum {
 // A mode that's missing, made up, out of tune or too loud would leave a difference.
 test "all of a skin's tones add up to its sound" (
   size: Meters,
+  density: Density,
   tension: Tension,
   mallet: Mallet,
   seed: u32,
@@ -24,7 +25,7 @@ test "all of a skin's tones add up to its sound" (
   var rng = random.new(seed)
   mask = Mask.of((x, y) => x <= 6 and y <= 4 and (y == 2 or rng.below(4) > 0))
   (strike, pickup) = (grid.cell_at(1 + rng.below(6), 2), grid.cell_at(1 + rng.below(6), 2))
-  tuning = Tuning { size, tension, damping: 0.0 }
+  tuning = Tuning { size, density, tension, damping: 0.0 }
   drum = Drum { layout: Layout { mask, strike, pickup }, tuning, mallet }
   tones = separate_tones(drum, 40)
 
@@ -69,8 +70,10 @@ test "a tiny skin has only as many tones as cells, and none that's too high for 
   cell = grid.cell_at(1, 1)
   drum = slack_drum(Mask.of((x, y) => x <= 3 and y == 1), cell, cell)
   (size, count) = each((2.0, 3), (0.15, 1), (0.1, 0))
-  expect of(Drum { ..drum, tuning: Tuning { size, tension: 2000.0, damping: 0.0 } }, 8).size
-    == count
+  expect of(
+    Drum { ..drum, tuning: Tuning { size, density: 0.26, tension: 2000.0, damping: 0.0 } },
+    8,
+  ).size == count
 }
 
 test "a table rounds each field only as it's printed, and has no negative zero" {

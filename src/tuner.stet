@@ -2,7 +2,7 @@
 import ./grid { Mask }
 import ./modes { Modes }
 import ./note { Note }
-import ./tuning { Meters, Tension, Tuning }
+import ./tuning { Density, Meters, Tension, Tuning }
 
 // The range of tensions, in tenths of a newton per meter.
 const least_tenths = 1000
@@ -23,15 +23,15 @@ pub OutOfRange is Shown {
   }
 }
 
-pub fn tension_for(note: Note, mask: Mask, size: Meters) -> Tension {
+pub fn tension_for(note: Note, mask: Mask, size: Meters, density: Density) -> Tension {
   var modes = Modes.of(mask)
   first = modes.next() else panic("a skin has the cell that's struck")
-  nearest_tension(note.hertz, first.curvature, size)
+  nearest_tension(note.hertz, first.curvature, size, density)
 }
 
 // This tries every tension, since the pitch doesn't always rise with it. It drops a little wherever
 // a sample takes one more step.
-fn nearest_tension(hertz: F64, curvature: F64, size: Meters) -> Tension {
+fn nearest_tension(hertz: F64, curvature: F64, size: Meters, density: Density) -> Tension {
   claim if succeeds {
     any tenths in least_tenths..=most_tenths { result == tension_of(tenths) }
   }
@@ -39,28 +39,36 @@ fn nearest_tension(hertz: F64, curvature: F64, size: Meters) -> Tension {
   // No other tension is nearer.
   claim if succeeds {
     every other in least_tenths..=most_tenths {
-      not is_nearer(pitch_at(other, curvature, size), pitch_with(result, curvature, size), hertz)
+      not is_nearer(
+        pitch_at(other, curvature, size, density),
+        pitch_with(result, curvature, size, density),
+        hertz,
+      )
     }
   }
 
   // A note is only refused if no tension gets down to it, or none gets up to it.
   claim every below in least_tenths..=most_tenths {
     every above in least_tenths..=most_tenths {
-      if pitch_at(below, curvature, size) <= hertz <= pitch_at(above, curvature, size) { succeeds }
+      if pitch_at(below, curvature, size, density)
+          <= hertz
+          <= pitch_at(above, curvature, size, density) {
+        succeeds
+      }
     }
   }
 
-  var lowest = pitch_at(least_tenths, curvature, size), highest = lowest
+  var lowest = pitch_at(least_tenths, curvature, size, density), highest = lowest
   var best = least_tenths, best_pitch = lowest
   for tenths in least_tenths..most_tenths + 1 {
-    invariant identical(best_pitch, pitch_at(best, curvature, size))
+    invariant identical(best_pitch, pitch_at(best, curvature, size, density))
     invariant every tried in least_tenths..tenths {
-      not is_nearer(pitch_at(tried, curvature, size), best_pitch, hertz)
-        and not (pitch_at(tried, curvature, size) < lowest)
-        and not (pitch_at(tried, curvature, size) > highest)
+      not is_nearer(pitch_at(tried, curvature, size, density), best_pitch, hertz)
+        and not (pitch_at(tried, curvature, size, density) < lowest)
+        and not (pitch_at(tried, curvature, size, density) > highest)
     }
 
-    pitch = pitch_at(tenths, curvature, size)
+    pitch = pitch_at(tenths, curvature, size, density)
     if pitch < lowest { lowest = pitch }
     if pitch > highest { highest = pitch }
     if (pitch - hertz).abs() < (best_pitch - hertz).abs() { (best, best_pitch) = (tenths, pitch) }
@@ -75,12 +83,12 @@ fn nearest_tension(hertz: F64, curvature: F64, size: Meters) -> Tension {
 
 fn tension_of(tenths: Tenths) -> Tension { F64(tenths) / 10.0 }
 
-fn pitch_at(tenths: Tenths, curvature: F64, size: Meters) -> F64 {
-  Tuning { size, tension: tension_of(tenths), damping: 0.0 }.hertz_of(curvature)
+fn pitch_at(tenths: Tenths, curvature: F64, size: Meters, density: Density) -> F64 {
+  Tuning { size, density, tension: tension_of(tenths), damping: 0.0 }.hertz_of(curvature)
 }
 
-spec fn pitch_with(tension: Tension, curvature: F64, size: Meters) -> F64 {
-  Tuning { size, tension, damping: 0.0 }.hertz_of(curvature)
+spec fn pitch_with(tension: Tension, curvature: F64, size: Meters, density: Density) -> F64 {
+  Tuning { size, density, tension, damping: 0.0 }.hertz_of(curvature)
 }
 
 spec fn is_nearer(pitch: F64, other: F64, hertz: F64) -> Bool {

@@ -1,4 +1,4 @@
-// Turns a drum's size, tension and damping into the coefficients of one stable time step.
+// Turns a drum's size, density, tension and damping into the coefficients of one stable time step.
 //
 // The skin's height u follows the wave equation, with two kinds of loss:
 //
@@ -14,20 +14,20 @@ pub const sample_rate = 44_100
 // A sound can only hold the pitches under this, in hertz.
 pub const pitch_limit = F64(sample_rate) / 2.0
 
-// In kilograms per square meter. This is a usual polyester drumhead, about 0.19 mm thick.
-const density = 0.26
-
 // κ, in radians per cell. A ripple that's a third as long as the drum dies twice as fast as σ says.
 const ripple_wavenumber = 3.0 * tau / F64(grid.side - 1)
 
 // The most stiffness + 2 * friction that a step may have. The simulation blows up near 0.5.
 const max_load = 0.49
 
-// The smallest, tightest and most damped drum needs 12.
-const max_steps_per_sample = 12
+// The smallest, lightest and tightest drum needs 27.
+const max_steps_per_sample = 27
 
 // The longer side of the drawing, in meters.
 pub type Meters = F64 where 0.1 <= it <= 2.0, "has to be from 0.1 to 2 meters"
+
+pub type Density = F64
+  where 0.05 <= it <= 5.0, "has to be from 0.05 to 5 kilograms per square meter"
 
 pub type Tension = F64
   where 100.0 <= it <= 20_000.0, "has to be from 100 to 20000 newtons per meter"
@@ -37,7 +37,7 @@ pub type Damping = F64 where it == 0.0 or 0.1 <= it <= 100.0, "has to be 0, or f
 
 pub type StepsPerSample = Int where 1 <= it <= max_steps_per_sample
 
-pub data Tuning { size: Meters, tension: Tension, damping: Damping }
+pub data Tuning { size: Meters, density: Density, tension: Tension, damping: Damping }
 
 // The coefficients of one time step, with lengths in cells and times in steps.
 pub data Step {
@@ -87,7 +87,7 @@ pub proof fn damping_survives_rounding(tuning: Tuning, curvature: F64) {
 // These three are for a step that lasts a whole sample.
 fn Tuning.stiffness(self) -> F64 {
   cells_per_meter = F64(grid.side - 1) / @size
-  @tension * cells_per_meter * cells_per_meter / (density * F64(sample_rate * sample_rate))
+  @tension * cells_per_meter * cells_per_meter / (@density * F64(sample_rate * sample_rate))
 }
 
 fn Tuning.loss(self) -> F64 { 2.0 * @damping / F64(sample_rate) }
