@@ -11,7 +11,7 @@ import ./shapes { Shape }
 import ./sketch
 import ./tones
 import ./tuner
-import ./tuning { Damping, Meters, Tension, Tuning, sample_rate }
+import ./tuning { Damping, Density, Meters, Tension, Tuning, sample_rate }
 import ./wav
 
 const usual_tension = 2000.0
@@ -34,6 +34,7 @@ data Play {
   note: Note?,  // choose the tension that gives this first tone, such as A2, F#3 or 110 (in Hz)
   damping: Damping = 3.0,  // the sound falls by 1/e this many times a second: 0, or 0.1 to 100
   size: Meters = usual_size,  // the drum's longer side in meters, from 0.1 to 2
+  density: Density = usual_density,  // the skin's kilograms per square meter, from 0.05 to 5
   mallet: Mallet = :medium,  // a softer one stirs fewer overtones
   seconds: Seconds = 2.0,  // how long to record
   show: Bool,  // sketch the skin, the strike (X) and the pickup (O) on standard error
@@ -46,6 +47,7 @@ data Tones {
   tension: Tension?,  // in newtons per meter, from 100 to 20000 (2000 by default)
   note: Note?,  // choose the tension that gives this first tone, such as A2, F#3 or 110 (in Hz)
   size: Meters = usual_size,  // the drum's longer side in meters, from 0.1 to 2
+  density: Density = usual_density,  // the skin's kilograms per square meter, from 0.05 to 5
   mallet: Mallet = :medium,  // a softer one stirs fewer overtones
   count: tones.Count = 8,  // how many tones to list
   show: Bool,  // sketch the skin, the strike (X) and the pickup (O) on standard error
@@ -111,14 +113,14 @@ fn play(input: Path?, options: Play) {
   }
 
   placed = source.lay_out(options.strike, options.pickup, options.show)
-  tension = choose_tension(options.tension, options.note, placed, options.size)
+  tension = choose_tension(options.tension, options.note, placed, options.size, options.density)
   if options.note is not none { io.print_error(tension_line(tension)) }
 
   drum = Drum {
     layout: placed,
     tuning: Tuning {
       size: options.size,
-      density: usual_density,
+      density: options.density,
       tension,
       damping: options.damping,
     },
@@ -134,10 +136,10 @@ fn list_tones(input: Path?, options: Tones) {
 
   source = read_source(input) catch e { fail Failure { exit: :bad_request, message: "{e}" } }
   placed = source.lay_out(options.strike, options.pickup, options.show)
-  tension = choose_tension(options.tension, options.note, placed, options.size)
+  tension = choose_tension(options.tension, options.note, placed, options.size, options.density)
   drum = Drum {
     layout: placed,
-    tuning: Tuning { size: options.size, density: usual_density, tension, damping: 0.0 },
+    tuning: Tuning { size: options.size, density: options.density, tension, damping: 0.0 },
     mallet: options.mallet,
   }
 
@@ -147,9 +149,15 @@ fn list_tones(input: Path?, options: Tones) {
   }
 }
 
-fn choose_tension(given: Tension?, wanted: Note?, placed: Layout, size: Meters) -> Tension {
+fn choose_tension(
+  given: Tension?,
+  wanted: Note?,
+  placed: Layout,
+  size: Meters,
+  density: Density,
+) -> Tension {
   target = wanted else return given else usual_tension
-  tuner.tension_for(target, placed.mask, size, usual_density) catch e {
+  tuner.tension_for(target, placed.mask, size, density) catch e {
     fail Failure { exit: :bad_request, message: "{e}" }
   }
 }

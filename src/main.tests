@@ -37,6 +37,7 @@ test "each setting changes the sound" with scenarios {
     "--tension 1000",
     "--damping 50",
     "--size 1",
+    "--density 1",
     "--mallet hard",
   )
   with_tool(() => { expect sound_of(option) != sound_of("") })
@@ -184,10 +185,11 @@ test "tones refuses settings out of range, and those that only play has" with sc
 }
 
 test "--note gives the bytes of the tension that it prints, whatever the damping" with scenarios {
-  options = "--size 2 --damping {each(0, 100)} --seconds 0.005"
+  skin = each("--size 2", "--size 2 --density 0.6")
+  options = "{skin} --damping {each(0, 100)} --seconds 0.005"
   with_tool(() => {
     write_file("speck", speck)
-    listed = run_command("tones speck --size 2 --note A5 --count 1").stdout
+    listed = run_command("tones speck {skin} --note A5 --count 1").stdout
     [_, tension, ..] = listed.words().list() else panic("nothing was printed")
     expect listed.contains("\tA5\t+0\t")
     expect run_command("play speck -o note.wav --note A5 {options}")
@@ -217,5 +219,36 @@ test "a note that's wrong, out of range or given with a tension is refused" with
   with_tool(() => {
     write_file("speck", speck)
     expect_refusal("{command} {options}", 2, message)
+  })
+}
+
+test "a density out of range is refused, with the range and the unit" with scenarios {
+  command = each("play strip -o out.wav", "tones strip")
+  density = each("260", "5.001", "0.049", "0", "-1")
+  with_tool(() => {
+    expect_refusal("{command} --density {density}", 2, "0.05 to 5 kilograms per square meter")
+  })
+}
+
+test "--help gives the density's unit, range and default" with scenarios {
+  with_tool(() => {
+    help = run_command("{each("play", "tones")} --help").stdout
+    expect help.contains("--density N")
+    expect help.contains("kilograms per square meter, from 0.05 to 5 (0.26 by default)")
+  })
+}
+
+test "a density of 0.26 changes nothing, nor does doubling it with the tension" with scenarios {
+  (one, other) = each(
+    ("", "--density 0.26"),
+    ("", "--density 0.52 --tension 4000"),
+    ("--density 0.05 --tension 9876.5", "--density 0.1 --tension 19753"),
+  )
+
+  with_tool(() => {
+    expect sound_of(one) == sound_of(other)
+    listed = run_command("tones - --size 2 {one}", input: speck).stdout.lines()
+    expect listed.size == 8
+    expect run_command("tones - --size 2 {other}", input: speck).stdout.lines()[1..] == listed[1..]
   })
 }

@@ -92,6 +92,57 @@ refused = run("play", SQUARE, "-o - --note A4")
 assert (refused.returncode, refused.stdout) == (2, b""), refused
 assert b"27.73 to 392.23 Hz. A smaller --size" in refused.stderr, refused
 
+# A skin that's four times as heavy is an octave lower, and one that's tighter to match is the same.
+expect_table(SQUARE, "--strike 30,40 --density 1.04 --count 4", "2000.0", """
+    1  62.02   1.000  B1  +8  -5
+    2  98.05   1.581  G2  +1  0
+    3  98.05   1.581  G2  +1  0
+    4  124.02  2.000  B2  +8  -11
+""")
+
+expect_table(SQUARE, "--strike 30,40 --density 0.52 --tension 4000 --count 4", "4000.0", """
+    1  124.03  1.000  B2  +8  -5
+    2  196.11  1.581  G3  +1  0
+    3  196.11  1.581  G3  +1  0
+    4  248.06  2.000  B3  +8  -11
+""")
+
+hide = "--strike 40,45 --pickup 70,50 --size 0.36 --density 0.6 --note D3 --count 5"
+expect_table(BLOB, hide, "1018.0", """
+    1  146.83  1.000  D3   +0   -1
+    2  208.32  1.419  G#3  +6   -6
+    3  247.66  1.687  B3   +5   -29
+    4  254.48  1.733  C4   -48  0
+    5  293.29  1.997  D4   -2   -25
+""")
+
+ELL = """
+#######
+#     #
+#     #######
+#           #
+#           #
+#############
+"""
+film = "--strike 30,60 --size 0.4 --density 0.05 --tension 1200 --mallet hard --count 5"
+expect_table(ELL, film, "1200.0", """
+    1  385.73  1.000  G4   -28  0
+    2  498.19  1.292  B4   +15  -14
+    3  588.56  1.526  D5   +4   -11
+    4  684.80  1.775  F5   -34  -28
+    5  758.50  1.966  F#5  +43  -8
+""")
+
+thin = run("play", SQUARE, "-o thin.wav --density 0.1 --note A4 --seconds 0.5")
+assert (thin.returncode, thin.stdout, thin.stderr) == (0, b"", b"tension 9680.1 N/m\n"), thin
+same = output_of("play", SQUARE, "-o - --density 0.1 --tension 9680.1 --seconds 0.5")
+with open("thin.wav", "rb") as sound:
+    assert sound.read() == same
+
+refused = run("play", SQUARE, "-o - --density 5 --note A2")
+assert (refused.returncode, refused.stdout) == (2, b""), refused
+assert b"6.32 to 89.44 Hz. A smaller --size" in refused.stderr, refused
+
 
 def tones_of(drawing, options):
     """Returns each tone's pitch, and its level or None."""
@@ -142,6 +193,10 @@ for shape in ["circle", "square", "triangle", "star", "kidney", "heart", "ring"]
     drawing = subprocess.check_output([os.environ["PROGRAM"], "shape", shape], text=True)
     pickup = "60,70" if shape == "triangle" else "70,50"
     expect_tones_in_sound(drawing, f"--size 0.2 --note C5 --mallet hard --pickup {pickup}")
+
+# The lightest skin at 27 steps to a sample, and the heaviest.
+expect_tones_in_sound(ELL, "--size 0.1 --density 0.05 --tension 20000 --mallet hard")
+expect_tones_in_sound(ELL, "--size 0.2 --density 5 --note C4 --mallet hard")
 
 
 # Sixteen like rooms, joined by passages one cell wide, have sixteen tones that ring as one.
