@@ -1,6 +1,7 @@
 #!/usr/bin/env python3
 # Listens to the built program at full size. Only here do real vector instructions and threads run.
 import cmath
+import itertools
 import math
 import os
 import struct
@@ -79,11 +80,11 @@ zeros = [2.4048, 3.8317, 5.1356]
 expect_pitches(circle, [wave_speed(2000) * zero / (math.pi * 0.5) for zero in zeros], 0.02)
 
 # At each corner of the settings, the two engines agree.
-for size in ["0.1", "2"]:
+for size, density in itertools.product(["0.1", "2"], ["0.05", "0.26", "5"]):
     for tension in ["100", "20000"]:
         for damping in ["0", "100"]:
             options = ["--size", size, "--tension", tension, "--damping", damping]
-            options += ["--seconds", "0.01", "--mallet", "hard"]
+            options += ["--density", density, "--seconds", "0.01", "--mallet", "hard"]
             assert play("kidney", *options) == play("kidney", *options, "--plain"), options
 
 # With no damping, and as tight as one step per sample allows, a drum neither grows nor fades.
@@ -112,23 +113,30 @@ beats = play_drawing(rooms, *beating)
 assert 2 * peak(beats[36864:45056]) < peak(beats[:36864]) < peak(beats) == 29204
 assert beats == play_drawing(rooms, *beating, "--plain")
 
-# The least damping is the likeliest to be rounded away, most of all at 12 steps for each sample.
+# The least damping is the likeliest to be rounded away, most of all at 22 steps for each sample.
 # Every tone should fall by at least 1/e in ten seconds, and the lowest not much faster.
-for size, tension, seconds in [("0.5", "2000", 10), ("0.1", "20000", 3)]:
-    options = ["--size", size, "--tension", tension, "--seconds", str(seconds)]
+for size, density, tension, seconds in [
+    ("0.5", "0.26", "2000", 10),
+    ("0.1", "0.26", "20000", 3),
+    ("0.1", "0.05", "14000", 3),
+    ("0.5", "5", "2000", 10),
+]:
+    options = ["--size", size, "--density", density, "--tension", tension]
+    options += ["--seconds", str(seconds)]
     slow = play("square", *options, "--damping", "0.1", "--mallet", "soft", cores=1)
     rate = math.log(loudness(slow[-2 * RATE : -RATE]) / loudness(slow[-RATE:]))
     assert 0.09 < rate < 0.2, (options, rate)
 
 # For each number of steps to a sample, the tightest full-size skin that takes no more is the
 # nearest to blowing up. Undamped, it stays as loud as it was, and damped, it gets quieter.
-for steps in range(1, 12):
+for density, steps in [(0.26, n) for n in range(1, 12)] + [(0.05, n) for n in range(12, 27)]:
     for damping in [0, 30]:
         friction = 2 * damping / RATE / (6 * math.pi / 127) ** 2
         stiffness = 0.4899 * steps**2 - 2 * friction * steps
         size = 0.5 if steps < 3 else 0.1
-        tension = stiffness * 0.26 * (RATE * size / 127) ** 2
+        tension = stiffness * density * (RATE * size / 127) ** 2
         options = ["--size", str(size), "--tension", str(tension), "--damping", str(damping)]
+        options += ["--density", str(density)]
         tight = play("square", *options, "--mallet", "hard", "--seconds", "0.2", cores=1)
         growth = loudness(tight[4851:]) / loudness(tight[441:4410])
         assert growth < 0.1 if damping else 0.8 < growth < 1.25, (options, growth)

@@ -9,7 +9,6 @@ import struct
 import subprocess
 
 RATE = 44100
-DENSITY = 0.26
 
 # A mallet's radius in meters, and the number of samples that it touches the skin for.
 MALLETS = {"hard": (0.008, 26), "medium": (0.015, 66), "soft": (0.03, 176)}
@@ -36,7 +35,7 @@ def shape_at(place, m, n):
     return math.sin(m * math.pi * place[0]) * math.sin(n * math.pi * place[1])
 
 
-def exact_sound(size, tension, damping, mallet, times):
+def exact_sound(size, density, tension, damping, mallet, times):
     """The pickup's velocity once the mallet has left, in no particular unit."""
     radius, contact = MALLETS[mallet]
     modes = []
@@ -44,7 +43,7 @@ def exact_sound(size, tension, damping, mallet, times):
         for n in range(1, 16):
             wavenumber = math.pi / size * math.hypot(m, n * 127 / 64)
             decay = damping * (1 + (wavenumber * size / (6 * math.pi)) ** 2)
-            pole = complex(-decay, math.sqrt(tension / DENSITY * wavenumber**2 - decay**2))
+            pole = complex(-decay, math.sqrt(tension / density * wavenumber**2 - decay**2))
             patch = integral(lambda r: r * bump(r) * bessel(wavenumber * radius * r))
             push = integral(lambda t: bump(2 * t - 1) * cmath.exp(-pole * t * contact / RATE))
             reach = shape_at(STRIKE, m, n) * shape_at(PICKUP, m, n)
@@ -59,18 +58,22 @@ def normalized(samples):
 
 
 # The last number is the steps to a sample. The mallet's width matters most on a slack skin.
-for size, tension, damping, mallet, steps in [
-    (0.5, 2000, 3, "medium", 1),
-    (0.5, 2000, 100, "medium", 2),
-    (1.0, 15000, 30, "hard", 2),
-    (0.5, 10000, 0, "soft", 2),
-    (0.2, 12000, 60, "hard", 5),
-    (0.2, 100, 30, "soft", 1),
-    (0.15, 100, 30, "medium", 1),
-    (0.1, 100, 100, "hard", 2),
+for size, density, tension, damping, mallet, steps in [
+    (0.5, 0.26, 2000, 3, "medium", 1),
+    (0.5, 0.26, 2000, 100, "medium", 2),
+    (1.0, 0.26, 15000, 30, "hard", 2),
+    (0.5, 0.26, 10000, 0, "soft", 2),
+    (0.2, 0.26, 12000, 60, "hard", 5),
+    (0.2, 0.26, 100, 30, "soft", 1),
+    (0.15, 0.26, 100, 30, "medium", 1),
+    (0.1, 0.26, 100, 100, "hard", 2),
+    (0.5, 0.05, 20000, 3, "hard", 6),
+    (0.2, 0.05, 20000, 30, "hard", 14),
+    (0.2, 5, 2000, 30, "soft", 1),
 ]:
     command = [os.environ["PROGRAM"], "play", "-", "-o", "-", "--seconds", "0.02"]
     command += f"--size {size} --tension {tension} --damping {damping} --mallet {mallet}".split()
+    command += ["--density", str(density)]
     for option, (across, down) in [("--strike", STRIKE), ("--pickup", PICKUP)]:
         command += [option, f"{100 * across},{100 * down}"]
 
@@ -80,7 +83,7 @@ for size, tension, damping, mallet, steps in [
     # A sample is the mean of its steps, so it's heard at the mean of their times.
     _, first = MALLETS[mallet]
     times = [(at + (steps + 1) / (2 * steps)) / RATE for at in range(first, len(heard))]
-    exact = exact_sound(size, tension, damping, mallet, times)
+    exact = exact_sound(size, density, tension, damping, mallet, times)
 
     # The margin is for short ripples, which travel a little slowly on a grid.
     error = math.dist(normalized(heard[first:]), normalized(exact))
