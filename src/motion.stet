@@ -59,6 +59,17 @@ pub proof fn a_step_applies_the_matrix(
   spec next = motion.next(neighbors, step)
   claim velocity_shares(step, curvature).give(next.velocity, motion)
   claim pull_shares(step, curvature).give(next.pull, motion)
+
+  pull_follows_the_matrix(step, curvature, motion, neighbors)
+}
+
+// This needs only the coefficients' ranges, and not how a tuning leads to them.
+proof fn pull_follows_the_matrix(step: Step, curvature: F64, motion: Motion, neighbors: F32) {
+  require 0.99 <= step.retention <= 1.0, 0.0 <= step.friction <= 0.25, 0.0 <= step.coupling <= 0.5
+  require least_curvature <= curvature <= most_curvature
+  require motion.pull.abs() <= 1.0, motion.velocity.abs() <= 1.0, neighbors.abs() <= 4.0
+  require (F64(neighbors) - (4.0 - curvature) * F64(motion.pull)).abs() <= 5e-7
+  claim pull_shares(step, curvature).give(motion.next(neighbors, step).pull, motion)
 }
 
 // The margin is only for the rounding in these claims.

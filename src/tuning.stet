@@ -82,6 +82,27 @@ pub proof fn damping_survives_rounding(tuning: Tuning, curvature: F64) {
   require least_curvature <= curvature <= most_curvature
   claim (1.0 - energy_kept(tuning.step(), curvature)) * F64(sample_rate * tuning.steps_per_sample())
     >= 0.9 * 2.0 * tuning.damping
+
+  if tuning.damping > 0.0 {
+    steps = tuning.steps_per_sample()
+    loss = tuning.loss() / F64(steps)
+    most_of_a_loss_survives(loss)
+
+    // The friction makes up the rest, even for the longest ripple.
+    prove F64(tuning.step().friction) >= 45.3 * loss
+    prove 1.0 - F64(tuning.step().retention) >= 0.855 * loss
+    prove 1.0 - energy_kept(tuning.step(), curvature) >= 0.9002 * loss
+    prove loss * F64(sample_rate * steps) >= 1.9999 * tuning.damping by { cases steps }
+  }
+}
+
+// F32s just under 1 are 6e-8 apart. The least loss rounds to three such gaps, so the worst case is
+// three and a half that round to three.
+proof fn most_of_a_loss_survives(loss: F64) {
+  require 1.67e-7 <= loss <= 0.005
+  claim 1.0 - F64(F32(1.0 - loss)) >= 0.855 * loss
+
+  if loss <= 2.09e-7 { prove F64(F32(1.0 - loss)) <= 0.9999998212 }
 }
 
 // These three are for a step that lasts a whole sample.
