@@ -21,3 +21,17 @@ test "settings out of range are refused" {
   expect Tension.of(each(-2000.0, 0.0, 20_001.0, F64.infinity())) is none
   expect Damping.of(each(-1.0, 0.05, 101.0)) is none
 }
+
+type HalfDensity = F64 where 0.05 <= it <= 2.5
+type HalfTension = F64 where 100.0 <= it <= 10_000.0
+
+test "doubling both the density and the tension leaves the steps as they were" (
+  size: Meters,
+  density: HalfDensity,
+  tension: HalfTension,
+  damping: Damping,
+) {
+  light = Tuning { size, density, tension, damping }
+  heavy = Tuning { ..light, density: 2.0 * density, tension: 2.0 * tension }
+  expect heavy.step() == light.step() and heavy.steps_per_sample() == light.steps_per_sample()
+}
