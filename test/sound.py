@@ -95,6 +95,11 @@ assert 0.8 < late / early < 1.25, late / early
 # The most damping ends in silence.
 assert peak(play("square", "--damping", "100", "--seconds", "0.25")[8820:]) == 0
 
+# The largest, heaviest and slackest skin is then too damped to swing, but it creeps to silence too.
+creeping = ["--size", "2", "--density", "5", "--tension", "100", "--damping", "100"]
+crept = play("square", *creeping, "--seconds", "4")
+assert peak(crept[8820:]) > 0 and peak(crept[3 * RATE :]) == 0
+
 # The vector code stops stepping this drum when it comes to rest, and the plain code doesn't.
 muffled = ["--damping", "100", "--mallet", "soft", "--seconds", "0.7"]
 assert play("star", *muffled) == play("star", *muffled, "--plain")
