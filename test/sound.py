@@ -7,6 +7,7 @@ import os
 import struct
 import subprocess
 import wave
+import zlib
 
 PROGRAM = os.environ["PROGRAM"]
 RATE = 44100
@@ -68,6 +69,17 @@ for shape in ["circle", "square", "triangle", "star", "kidney", "heart", "ring"]
     plain = play(shape, *options, "--plain")
     for cores in [1, 2, 3, 4, 8]:
         assert play(shape, *options, cores=cores) == plain, (shape, cores)
+
+# These checksums are of the files that were written before there was a --density.
+for shape, options, checksum in [
+    ("star", "", 0xD4869E17),
+    ("kidney", "--size 0.1 --tension 20000 --damping 0.1 --mallet hard", 0x8C0550FC),
+    ("ring", "--note A2 --damping 100 --mallet soft", 0x4BBDF72B),
+]:
+    for density in [[], ["--density", "0.26"]]:
+        play(shape, *options.split(), *density, "--seconds", "0.1")
+        with open("out.wav", "rb") as sound:
+            assert zlib.crc32(sound.read()) == checksum, (shape, density)
 
 # A square's pitches are known exactly. This one takes two steps for each sample.
 square = play("square", "--size", "0.3", "--tension", "3000", "--seconds", "0.25")
