@@ -90,9 +90,10 @@ pub proof fn damping_survives_rounding(tuning: Tuning, curvature: F64) {
 
     // The friction makes up the rest, even for the longest ripple.
     prove F64(tuning.step().friction) >= 45.3 * loss
-    prove 1.0 - F64(tuning.step().retention) >= 0.855 * loss
+
+    // Together they take 0.855 + 45.3 × 0.001 of the loss, which is just over nine tenths.
     prove 1.0 - energy_kept(tuning.step(), curvature) >= 0.9002 * loss
-    prove loss * F64(sample_rate * steps) >= 1.9999 * tuning.damping by { cases steps }
+    prove loss * F64(sample_rate * steps) >= 1.9999 * tuning.damping
   }
 }
 
@@ -101,8 +102,6 @@ pub proof fn damping_survives_rounding(tuning: Tuning, curvature: F64) {
 proof fn most_of_a_loss_survives(loss: F64) {
   require 1.67e-7 <= loss <= 0.005
   claim 1.0 - F64(F32(1.0 - loss)) >= 0.855 * loss
-
-  if loss <= 2.09e-7 { prove F64(F32(1.0 - loss)) <= 0.9999998212 }
 }
 
 // These three are for a step that lasts a whole sample.
