@@ -1,7 +1,9 @@
 # Notes
 
 ## Open questions
-None.
+- Should `Hz` have more decimals for a very low tone? A heavy skin goes down to 1.58 Hz, and under about
+  9 Hz two decimals can be over a cent out. The list is to keep its form, so rule 8 is taken to apply
+  before rounding. `note` and `cents` still give the pitch to a cent.
 
 ## Rules that must always hold
 1. The rim, and everything outside it, never moves.

@@ -36,8 +36,9 @@ ring. `--show` sketches the skin that was chosen.
 | `--pickup X,Y` | the strike point | Where to listen |
 | `--tension N` | 2000 | Newtons per meter, from 100 to 20000. Four times as much is an octave higher |
 | `--note NOTE` | | Choose the tension that gives this first tone, in place of `--tension` |
-| `--damping N` | 3 | How fast the sound dies: 0, or from 0.1 to 100. Low tones fall 60 dB in about 7/N seconds, and overtones sooner. A slack drum that's too damped to swing settles more slowly |
+| `--damping N` | 3 | How fast the sound dies: 0, or from 0.1 to 100. Low tones fall 60 dB in about 7/N seconds, and overtones sooner. A slack or heavy skin that's too damped to swing settles more slowly |
 | `--size N` | 0.5 | The drum's longer side in meters, from 0.1 to 2 |
+| `--density N` | 0.26 | The skin's weight in kilograms per square meter, from 0.05 to 5. Four times as much is an octave lower. An offcut of 10 × 10 cm that weighs 6 g is 0.6 |
 | `--mallet NAME` | `medium` | `hard`, `medium` or `soft` |
 | `--seconds N` | 2 | How long to record |
 | `--show` | | Sketch the skin, the strike (X) and the pickup (O) |
@@ -85,21 +86,23 @@ more, at the few tensions where it takes one more step to a sample.
 ## Limits
 
 - Tones above 22,050 Hz aren't filtered out, and some come through at a false, lower pitch. The
-  tightest strip of 100 × 5 mm rings near 11 kHz, about 50 dB below the strike.
+  tightest strip of 100 × 5 mm, at the default density, rings near 11 kHz, about 50 dB below the strike.
 - A recording that hears nothing still succeeds. If it ends before the wave reaches the pickup, or the
   wave dies on the way, the file is silent.
 - Where standard output goes isn't checked, so the shell's `>> drawing` adds to your drawing, and
   `> drawing` empties it.
 - The loudest tone listed shows `0` dB, however faint it is. If a long, narrow neck or too soft a
   mallet leaves every listed tone too faint for the sound file to hold, their levels mean little.
+- Under about 9 Hz, as on a large, slack, heavy skin, the two decimals of `Hz` can be over a cent
+  out. `note` and `cents` still give the pitch to a cent.
 
 ## How it works
 
-The skin is an ideal membrane of 0.26 kg/m², like a polyester head, with no shell and no air around
-it. So a real drum of the same size will be somewhat lower. The wave equation is advanced on a grid
-of 128 × 128 cells, 44,100 times a second, or up to 12 times as often if a small or tight drum needs
-that to stay stable. The mallet is a smooth push on a round patch, and the sound is the skin's
-velocity at the pickup.
+The skin is an ideal membrane with no shell and no air around it, and by default it's as heavy as a
+polyester head. A real drum of the same size will be somewhat lower. The wave equation is advanced on a
+grid of 128 × 128 cells, 44,100 times a second, or up to 27 times as often if a small, light or tight
+skin needs that to stay stable. The mallet is a smooth push on a round patch, and the sound is the
+skin's velocity at the pickup.
 
 src/skin.stet has the plain version of a step, and src/fast.stet the vector one, which uses up to
 four cores. To help it, src/placement.stet turns and slides the skin, src/tiling.stet shares the rows
@@ -113,8 +116,9 @@ then follow from the step and the mallet. Eight tones of a built-in shape take 0
 forty take up to 5 s, and `--note` adds up to 0.2 s.
 
 On four cores of a Xeon with AVX-512, two seconds of sound take about 0.1 s, or 2.2 s with `--plain`,
-and the smallest, tightest drum takes 1.3 s. Fifteen seconds take 3.5 MB of memory. One core is half
-as fast as four, so to make many sounds at once, set `STET_CORES=1` and run one on each core.
+and the smallest, tightest drum takes 1.3 s, or about 3 s with the lightest skin. Fifteen seconds take
+3.5 MB of memory. One core is half as fast as four, so to make many sounds at once, set `STET_CORES=1`
+and run one on each core.
 
 ## What's proved, and what's tested
 
@@ -135,8 +139,8 @@ Proved:
   refused. The outline has every mark, and a line without a gap between marks that touch, unless a
   third one joins them. Finding the marks in the text, choosing their scale, and choosing the default
   strike are only tested.
-- **Every accepted size, tension and damping gives a step that meets von Neumann's condition for
-  stability,** with the 32-bit coefficients that are really used. They take energy from a ripple at
+- **Every accepted size, density, tension and damping gives a step that meets von Neumann's condition
+  for stability,** with the 32-bit coefficients that are really used. They take energy from a ripple at
   least nine tenths as fast as the damping asks. The condition is about the right matrix: for a
   ripple of size 1 or less, one step of either engine's arithmetic applies that matrix, to within
   0.000003. The proof stops there. That any motion is a sum of such ripples is taken from the
@@ -166,6 +170,8 @@ Only tested:
   shape, the tones that a second of sound can tell apart are in it, within a cent and a decibel.
 - With `--note`, the first tone is within a cent of the note, and the sound has the bytes that
   `--tension` gives with the printed number.
+- Doubling both the density and the tension changes neither the sound nor its tones. At the default
+  density, a few sounds and lists have the bytes that they had before there was a `--density`.
 - The WAV file opens in Python's reader. A crash or a failing disk leaves the old sound file or the
   new one, and Ctrl-C leaves no unfinished file beside it.
 
