@@ -134,31 +134,32 @@ Proved:
 - **The sound is written the same way with and without `--plain`,** wherever its loudest sample
   comes: a 44-byte WAV header, and then two bytes for each sample that was asked for. The proof starts
   from the number of samples, and stops where the bytes are handed over to be saved.
-- **The skin lies inside the outline.** It's one area, which has the strike and the pickup, has no
-  cell of the outline, and has only the outline next to it. A strike point in such an area is never
-  refused. The outline has every mark, and a line without a gap between marks that touch, unless a
-  third one joins them. Finding the marks in the text, choosing their scale, and choosing the default
-  strike are only tested.
-- **Every accepted size, density, tension and damping gives a step that meets von Neumann's condition
-  for stability,** with the 32-bit coefficients that are really used. They take energy from a ripple at
-  least nine tenths as fast as the damping asks. The condition is about the right matrix: for a
-  ripple of size 1 or less, one step of either engine's arithmetic applies that matrix, to within
-  0.000003. The proof stops there. That any motion is a sum of such ripples is taken from the
-  textbooks, and that rounding doesn't build up over many steps is only tested.
-- **The sound is the only file that's ever written, and only after the check that it isn't the
-  drawing.** `tones` writes no file. That the check gives the right answer is only tested: for the
-  drawing's own name, links, standard input and pipes.
-- **The tension that's chosen for a note is a whole number of tenths from 100 to 20000, and no other
-  comes nearer.** So it meets the condition for stability, as any tension does. A note between two
-  tensions' pitches is never refused, and a refused one writes nothing. Working out each tension's
-  pitch, and refusing a note that's out of range, are only tested.
-- **No more tones are listed than were asked for, and none of 22,050 Hz or more.**
+- **The skin lies inside the outline.** It's one area, with the outline all around it, and the strike
+  and the pickup are on it. A strike inside the outline is never refused. The outline has every mark,
+  and joins those that touch without a gap. That it has no extra lines is only tested. So are finding
+  and scaling the marks, turning `X,Y` into a place on the skin, and choosing the default strike.
+- **Every accepted size, density, tension and damping keeps the simulation stable.** This is proved
+  for one step of one ripple: the step passes the textbook test for stability (von Neumann's), with
+  the 32-bit numbers that are really used, and the code takes that step to within 0.000003 for a ripple
+  of size 1 or less. That any motion is a sum of the ripples that the proof covers is taken from the
+  textbooks. That rounding doesn't build up over many steps is only tested.
+- **Damping takes energy from each of those ripples** at least nine tenths as fast as `--damping` asks.
+  The proof sets no upper limit, and a narrow skin does fade much faster than asked.
+- **The sound is the only file that's ever written, and a file that `-o` names is first checked not to
+  be the drawing.** `tones` writes no file. Standard output isn't checked. That the check gives the right
+  answer is only tested: for the drawing's own name, links, standard input and pipes.
+- **`--note` chooses the nearest tension,** in whole tenths from 100 to 20000, going by the pitch that's
+  worked out for the undamped drum. A note between two tensions' pitches is never refused, and a refused
+  one writes nothing. Reading the note's name, working out the pitches, and refusing a note that's out
+  of range are only tested.
+- **No more tones are listed than were asked for, and none of 22,050 Hz or more.** That they're the
+  right tones, with none missing, is only tested.
 
 Only tested:
 - No step adds energy to a full-size skin, beyond rounding, for generated settings, holes and
   motions. The built program stays stable on the tightest skin for each number of steps to a sample.
-- A damped drum fades. At the least damping it does so at the right rate, and at the most it reaches
-  exact silence. An undamped one keeps ringing.
+- A damped drum fades. At the least damping a square does so at the right rate, and at the most it
+  reaches exact silence. An undamped drum keeps ringing.
 - The built program writes the same file as with `--plain`, on one to four cores, and for a drum that
   fades and then outdoes its peak. `--seconds` gives the right number of samples.
 - The skin covers the blanks of the room that's struck in the drawing, and no other characters.
@@ -168,8 +169,8 @@ Only tested:
 - The list of tones is true to the sound. All of a small skin's tones add up to its samples, for
   generated holes and settings, and its modes are those that a plain method finds. For each built-in
   shape, the tones that a second of sound can tell apart are in it, within a cent and a decibel.
-- With `--note`, the first tone is within a cent of the note, and the sound has the bytes that
-  `--tension` gives with the printed number.
+- With `--note`, the undamped drum's first tone is within a cent of the note, and the sound has the
+  bytes that `--tension` gives with the printed number.
 - Doubling both the density and the tension changes neither the sound nor its tones. At the default
   density, a few sounds and lists have the bytes that they had before there was a `--density`.
 - The WAV file opens in Python's reader. A crash or a failing disk leaves the old sound file or the
