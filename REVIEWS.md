@@ -68,3 +68,75 @@ The commands below use these drawings:
 - Other names for the drawing as `-o`, a full disk, closed streams, 16 runs at once, and 12 saves to one name.
   Two oddities seem too slight to count. `drum shape star > /dev/full` reports its failure but exits with
   101, and a drawing that's renamed to the output's name in the middle of a run is replaced.
+
+## 2027-01-07, second review, at 1bb195a
+
+The code is the same as in the review above, so its bug and its gaps are still open. This one looked
+elsewhere. The commands use `square` from above, and these:
+
+    drum shape circle > circle
+    drum shape star > star
+    cat > lobes <<'END'
+    ###########   #######
+    #         #####     #
+    #                   #
+    #         #####     #
+    ###########   #######
+    END
+
+### Bugs
+
+**1. Many damped drums never stop at rest, so a long recording spends minutes computing silence.**
+
+- Input: `drum play circle -o a.wav --size 0.15 --seconds 600`, at the default damping.
+- Right answer: a few seconds' work. README.md says that the vector code "stops once the skin has come to
+  rest", and this sound is all zeros from 3.3 s. With `--size 0.2` it's all zeros from about the same
+  time, and the run takes 2.8 s.
+- What it did: it took 155 s, with all four cores busy. The time keeps growing with `--seconds`: 4 s for
+  20, and 14 s for 60. Only time is lost, and a recording of the default 2 s isn't affected.
+- A little less damping does it too. `play star --damping 1 --seconds 3600` is all zeros from 8 s and took
+  172 s, where the default damping took 2.6 s. `--damping 2 --seconds 600` took 26 s.
+- The star also fails to stop with just `--density 0.05`, `--tension 15000` or `--size 0.19`, though it
+  does stop with `--size 0.18`. Going by their times, 13 of 98 random damped drums didn't stop.
+
+**2. A recording that ends before the wave reaches the pickup can end in a full-scale burst.** This is slight.
+
+- Input: `drum play square -o a.wav --size 2 --tension 100 --density 5 --strike 10,10 --pickup 90,90
+  --seconds 0.25`.
+- Right answer: silence. README.md says "If it ends before the wave reaches the pickup … the file is
+  silent". The wave has 2.25 m to go at 4.47 m/s, which takes 0.5 s, and with `--seconds 1` the same drum's
+  file is all zeros until 0.33 s.
+- What it did: the last 20 ms swell to 29,204, the level of a full strike. `--seconds 0.2` is silent.
+- At the default size, tension and density, the wave takes 6.3 ms, and `--seconds 0.0055` does the same.
+
+### Gaps for the owner to decide
+
+- **Should `play --note` warn when the tone that it tunes can't be heard?** `play lobes --strike 85,50 --size 1
+  --note A2` prints a tension and exits with 0. But the first tone belongs to the other lobe, and is about
+  70 dB down. What's heard is 136 Hz, nearly four semitones sharp. `tones` shows a `-` for that tone.
+- **Should a stray mark inside the outline be reported?** One `X` in the middle of `circle`, as someone might
+  mark where to strike, pins the skin. The first tone goes from 136.46 to 153.87 Hz, and the tension for A2
+  from 1299.6 to 1022.2. README.md says that the inside has to be blank, but `--show` draws unbroken skin there.
+- **Should marks outside the outline count toward `--size`?** With two blank lines and a caption under
+  `circle`, the tension for A2 is 1111.2 in place of 1299.6, which is 1.4 semitones flat on a real drum.
+  NOTES.md has this rule, but README.md and `--help` call `--size` "the drum's longer side".
+- **Should `-o` replace a file that isn't a sound?** `play star -o circle` destroys the other drawing and exits
+  with 0, as NOTES.md says it will. The same is refused when the star is piped in.
+- **Is it acceptable that turning a drawing changes its pitch?** The built-in kidney's first tone is
+  214.74 Hz, and 216.11 Hz when it's turned through 180°. That's 11 cents, where `--note` tunes to one.
+
+### Tried, with no bug found
+
+- Forty tones of 3,352 symmetrical skins, laid out cell by cell so that many modes tie: squares, frames,
+  crosses, disks, trees and random patterns. No panic, no list too short, and none took over 10 s.
+- 3,779 listed tones of 362 random drums against the spectrum of `play --damping 0`, out to the ends of each
+  range and with the pickup moved. Those loud enough to measure were at the listed pitch, and within 1.5 dB
+  of the listed level, apart from one at 17 kHz that was just over.
+- The 98 damped drums of bug 1 all faded to exact silence, and so did 364 runs with the pickup in or beyond
+  a long neck.
+- `-o` as a dangling or looping link, a hard link, a name of 255 bytes, one that isn't UTF-8, a descriptor, and
+  the drawing by way of a missing folder or a trailing slash. Standard input that was already partly read.
+- A save under a file size limit, with SIGHUP or SIGINT ignored (as by `nohup`), and stopped and continued.
+  SIGQUIT leaves the hidden file, as NOTES.md says of a harder kill.
+- From 1 to 64 threads on a busy machine, and four pinned to one core. Memory for long recordings. A line of
+  five million marks, two million lines, and long runs of flags and combining marks.
