@@ -1,0 +1,54 @@
+#!/usr/bin/env python3
+# Listens to how the built program's drums die away.
+import array
+import cmath
+import math
+import os
+import subprocess
+
+RATE = 44100
+
+
+def output_of(command, drawing, options):
+    arguments = [os.environ["PROGRAM"], command, "-", *options.split()]
+    return subprocess.run(arguments, input=drawing.encode(), capture_output=True, check=True).stdout
+
+
+def play(drawing, options):
+    return array.array("h", output_of("play", drawing, f"-o - {options}")[44:])
+
+
+def strength(samples, hertz):
+    turn = -1j * math.tau * hertz / RATE
+    tapered = (s * math.sin(math.pi * at / len(samples)) ** 2 for at, s in enumerate(samples))
+    return abs(sum(s * cmath.exp(turn * at) for at, s in enumerate(tapered)))
+
+
+def fading_of(drawing, options, hertz):
+    """How many times a second a tone falls by 1/e. The undamped drum shows what's only beating."""
+    damped, free = (play(drawing, f"{options} --seconds 1 --damping {n}") for n in [3, 0])
+    early, late = (
+        strength(damped[part], hertz) / strength(free[part], hertz)
+        for part in [slice(RATE // 4, RATE // 2), slice(3 * RATE // 4, RATE)]
+    )
+    return 2 * math.log(early / late) if late else math.inf
+
+
+def band(inner, outer):
+    rows = [[math.hypot(x / 2, y) for x in range(-100, 101)] for y in range(-50, 51)]
+    is_rim = lambda radius: min(abs(radius - inner), abs(radius - outer)) < 0.6
+    return "\n".join("".join("#" if is_rim(radius) else " " for radius in row) for row in rows)
+
+
+STRIP = "#" * 41 + "\n#" + " " * 39 + "#\n" + "#" * 41
+TAILED_SQUARE = "#" * 41 + "\n#   #\n#####"
+
+# A narrow skin's first tone fades at about the rate that's asked, as a broad one's does.
+for drawing, options in [
+    (STRIP, "--size 2 --density 1"),
+    (TAILED_SQUARE, "--size 2"),
+    (band(40, 50), "--size 2 --density 1 --strike 5,50"),
+    (band(40, 50), "--size 2 --strike 50,50"),
+]:
+    rate = fading_of(drawing, f"{options} --note A2", 110)
+    assert 0.9 * 3 <= rate <= 1.5 * 3, (options, rate)
