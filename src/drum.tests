@@ -1,3 +1,6 @@
+import random
+import ./modes { Modes }
+
 // A small square of skin, which is quick to simulate.
 fn small_drum(tuning: Tuning, mallet: Mallet) -> Drum {
   mask = Mask.of((x, y) => x < 15 and y < 15)
@@ -61,4 +64,43 @@ test "a damped drum fades at least as fast as its damping says, and then falls s
 test "an undamped drum keeps ringing" {
   samples = small_drum(Tuning { ..usual, damping: 0.0 }, :hard).record(9000, :vector)
   expect (peak(samples[8000..]) / peak(samples[100..1100])).is_near(1.0, 0.1)
+}
+
+// Sets a skin swinging in one mode, and returns how many times a second that falls by 1/e.
+fn fading_of(drum: Drum, mode: Mode) -> F64 {
+  step = drum.tuning.step()
+  var head = Engine.vector.head_at_rest(drum.layout.mask), heard = List.filled(4001, F32(0))
+  for cell, height in mode.shape { head.push(cell, F32(height), step) }
+  crest = mode.shape.find_max_by(height => height.abs()) else panic("the grid has cells")
+  head.run(step, crest, edit heard)
+
+  // In a fading sine, x(t)² - x(t - lag) x(t + lag) goes as the energy does. It's clearest if the
+  // lag is about a quarter of a swing.
+  turn = (F64(step.coupling - step.friction) * mode.curvature).sqrt()
+  lag = (1.5 / turn).to_int_clamped(1, 1000)
+  [early, late] = [1000, 3000].map(at => {
+    F64(heard[at]).powi(2) - F64(heard[at - lag]) * F64(heard[at + lag])
+  }) else panic("there are two")
+
+  (early / late).ln() / 2.0 / 2000.0 * F64(sample_rate * drum.tuning.steps_per_sample())
+}
+
+type Width = Int where 1 <= it <= 126
+
+test "any skin's first tone fades at 0.9 to 1.5 times the rate asked" (
+  tuning: Tuning,
+  width: Width,
+  height: Width,
+  holes: u32?,
+) {
+  if tuning.damping == 0.0 { return }
+
+  var rng = random.new(holes else 0)
+  mask =
+    Mask.of((x, y) => x <= width and y <= height and (holes is none or y == 1 or rng.below(40) > 0))
+  corner = grid.cell_at(1, 1)
+  drum = Drum { layout: Layout { mask, strike: corner, pickup: corner }, tuning, mallet: :hard }
+  var all_modes = Modes.of(mask)
+  first = all_modes.next() else panic("the top row is skin")
+  expect 0.9 <= fading_of(drum, first) / tuning.damping <= 1.5
 }

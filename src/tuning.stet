@@ -97,6 +97,14 @@ pub proof fn damping_survives_rounding(tuning: Tuning, curvature: F64) {
   }
 }
 
+// Nor may the first tone fade much faster than that. The rest of the way to 1.5 is for the
+// difference between a step's loss and its logarithm.
+pub proof fn first_tone_lasts(tuning: Tuning, curvature: F64) {
+  require least_curvature <= curvature <= 4.0
+  claim (1.0 - energy_kept(tuning.step(), curvature)) * F64(sample_rate * tuning.steps_per_sample())
+    <= 1.49 * 2.0 * tuning.damping
+}
+
 // F32s just under 1 are 6e-8 apart. The least loss rounds to three such gaps, so the worst case is
 // three and a half that round to three.
 proof fn most_of_a_loss_survives(loss: F64) {
