@@ -8,7 +8,8 @@
 ## Rules that must always hold
 1. The rim, and everything outside it, never moves.
 2. No settings that the tool accepts, a note among them, make the simulation blow up.
-3. A damped drum fades toward silence.
+3. A damped drum fades toward silence. On any skin that isn't too damped to swing, the first tone
+   fades at 0.9 to 1.5 times the rate asked, and overtones die sooner.
 4. The vector code gives exactly the samples of the plain cell-by-cell version.
 5. The drum that I hear is the one that I drew, at the pitch that physics gives it.
 6. The sound file opens in an ordinary player, and never clips.
@@ -17,8 +18,8 @@
    where the undamped drum rings, and no mode below the last one listed is missing or made up.
 9. With `--note`, the first tone is within a cent of my note, and the sound has exactly the bytes that
    `--tension` gives with the printed number.
-10. Without `--density`, or with 0.26, every sound and every list has the bytes that it had before
-    there was such an option, and takes no longer.
+10. Every list, every undamped sound and every sound of a built-in shape's largest area keeps its
+    bytes and its speed. Without `--density`, or with 0.26, those are the ones from before that option.
 11. Doubling both the density and the tension changes neither the sound nor its tones.
 
 ## Other rules
@@ -27,6 +28,8 @@
 - A drawing is UTF-8. A tab or another control character, as in a color code, is refused, since its
   width is unknown, but ASCII white space at the end of a line is ignored. A wide character or an
   emoji is two marks. Braille's empty cell and the Hangul fillers are blanks.
+- A skin that's much narrower than the built-in ring, against the whole drawing, has a first tone that
+  fades a third faster than `--damping` says. A broader one is nearer to the rate asked.
 - A strike on the rim or outside it is refused, and so is a pickup that isn't on the struck skin.
 - The sound is mono, 16-bit and 44,100 samples a second. Unless it's silent, its loudest sample is
   1 dB below full scale, so two files don't show which drum is louder.

@@ -36,7 +36,7 @@ ring. `--show` sketches the skin that was chosen.
 | `--pickup X,Y` | the strike point | Where to listen |
 | `--tension N` | 2000 | Newtons per meter, from 100 to 20000. Four times as much is an octave higher |
 | `--note NOTE` | | Choose the tension that gives this first tone, in place of `--tension` |
-| `--damping N` | 3 | How fast the sound dies: 0, or from 0.1 to 100. Low tones fall 60 dB in about 7/N seconds, and overtones sooner. A slack or heavy skin that's too damped to swing settles more slowly |
+| `--damping N` | 3 | How fast the sound dies: 0, or from 0.1 to 100. The first tone falls 60 dB in about 7/N seconds, or 5/N on a narrow skin, and overtones sooner. A slack or heavy skin that's too damped to swing settles more slowly |
 | `--size N` | 0.5 | The drum's longer side in meters, from 0.1 to 2 |
 | `--density N` | 0.26 | The skin's weight in kilograms per square meter, from 0.05 to 5. Four times as much is an octave lower. An offcut of 10 × 10 cm that weighs 6 g is 0.6 |
 | `--mallet NAME` | `medium` | `hard`, `medium` or `soft` |
@@ -113,7 +113,8 @@ written.
 `tones` and `--note` don't run the simulation. src/modes.stet finds the modes of the same grid, by
 counting how many lie below each guess, which src/laplacian.stet can tell. A mode's pitch and level
 then follow from the step and the mallet. Eight tones of a built-in shape take 0.2 to 1 s on one core,
-forty take up to 5 s, and `--note` adds up to 0.2 s.
+forty take up to 5 s, and `--note` adds up to 0.2 s. Short ripples are damped more than long ones, so
+`play` also finds the first mode of a narrow skin, to keep that from dying too soon.
 
 On four cores of a Xeon with AVX-512, two seconds of sound take about 0.1 s, or 2.2 s with `--plain`,
 and the smallest, tightest drum takes 1.3 s, or about 3 s with the lightest skin. Fifteen seconds take
@@ -143,8 +144,9 @@ Proved:
   the 32-bit numbers that are really used, and the code takes that step to within 0.000003 for a ripple
   of size 1 or less. That any motion is a sum of the ripples that the proof covers is taken from the
   textbooks. That rounding doesn't build up over many steps is only tested.
-- **Damping takes energy from each of those ripples** at least nine tenths as fast as `--damping` asks.
-  The proof sets no upper limit, and a narrow skin does fade much faster than asked.
+- **Damping takes energy from the first tone at 0.9 to 1.5 times the rate that `--damping` asks,** and
+  from each overtone at 0.9 times or more. This too is for one step. It takes for granted that a narrow
+  skin was recognized and its first mode found, which is only tested.
 - **The sound is the only file that's ever written, and a file that `-o` names is first checked not to
   be the drawing.** `tones` writes no file. Standard output isn't checked. That the check gives the right
   answer is only tested: for the drawing's own name, links, standard input and pipes.
@@ -158,6 +160,7 @@ Proved:
 Only tested:
 - No step adds energy to a full-size skin, beyond rounding, for generated settings, holes and
   motions. The built program stays stable on the tightest skin for each number of steps to a sample.
+- The first tone of generated skins, broad and narrow, fades at 0.9 to 1.5 times the rate asked.
 - A damped drum fades. At the least damping a square does so at the right rate, and at the most it
   reaches exact silence. An undamped drum keeps ringing.
 - The built program writes the same file as with `--plain`, on one to four cores, and for a drum that

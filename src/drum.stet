@@ -22,7 +22,13 @@ pub table Mallet | radius: F64 | contact: Duration {
 // The two give the same samples.
 pub type Engine = vector | plain
 
-pub data Drum { layout: Layout, tuning: Tuning, mallet: Mallet }
+pub type Drum { pub readonly layout: Layout, pub readonly tuning: Tuning, mallet: Mallet }
+
+// Fits the tuning's damping to the skin.
+pub fn Drum.new(layout: Layout, tuning: Tuning, mallet: Mallet) -> Drum {
+  narrow_curvature = if tuning.damping > 0.0 { modes.narrow_curvature(layout.mask) } else { none }
+  Drum { layout, tuning: Tuning { ..tuning, narrow_curvature }, mallet }
+}
 
 // About this many steps are taken together.
 const steps_per_batch = 4096

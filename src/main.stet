@@ -116,16 +116,11 @@ fn play(input: Path?, options: Play) {
   tension = choose_tension(options.tension, options.note, placed, options.size, options.density)
   if options.note is not none { io.print_error(tension_line(tension)) }
 
-  drum = Drum {
-    layout: placed,
-    tuning: Tuning {
-      size: options.size,
-      density: options.density,
-      tension,
-      damping: options.damping,
-    },
-    mallet: options.mallet,
-  }
+  drum = Drum(
+    placed,
+    Tuning { size: options.size, density: options.density, tension, damping: options.damping },
+    options.mallet,
+  )
 
   sample_count = (options.seconds * F64(sample_rate)).round().to_int() else panic("it's in range")
   save_sound(drum, sample_count, options.plain, out) catch e { fail cannot_write(e) }
@@ -137,11 +132,11 @@ fn list_tones(input: Path?, options: Tones) {
   source = read_source(input) catch e { fail Failure { exit: :bad_request, message: "{e}" } }
   placed = source.lay_out(options.strike, options.pickup, options.show)
   tension = choose_tension(options.tension, options.note, placed, options.size, options.density)
-  drum = Drum {
-    layout: placed,
-    tuning: Tuning { size: options.size, density: options.density, tension, damping: 0.0 },
-    mallet: options.mallet,
-  }
+  drum = Drum(
+    placed,
+    Tuning { size: options.size, density: options.density, tension, damping: 0.0 },
+    options.mallet,
+  )
 
   listing = tones.table_of(tones.of(drum, options.count))
   io.with_stdout(add => add("{tension_line(tension)}\n{listing}")) catch e {

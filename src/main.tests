@@ -103,11 +103,11 @@ test "a sound that can't be saved is reported" with scenarios {
 }
 
 test "whatever fails, the sound file is the old one or the new one" with scenarios {
-  // The second is quick because its mallet covers one cell.
+  // The second is quick because its mallet covers one cell. Undamped, neither looks for a mode.
   options = each("--plain", "--size 2 --mallet hard")
   with_tool(() => {
     write_file("out.wav", "old")
-    check_all_or_nothing("play strip -o out.wav --seconds 0.001 {options}")
+    check_all_or_nothing("play strip -o out.wav --seconds 0.001 --damping 0 {options}")
   })
 }
 

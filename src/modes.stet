@@ -4,9 +4,9 @@
 // however many share a frequency. Inverse iteration then gives its shape.
 import math
 import random
-import ./grid { Cell, Mask }
+import ./grid { Cell, Mask, side }
 import ./laplacian { Factors, Laplacian }
-import ./tuning { least_curvature, most_curvature }
+import ./tuning { Curvature, broad_curvature, least_curvature, most_curvature }
 
 // Bisection stops when the next mode is this many times as far off as the range is wide, or when
 // the range is this small a share of its curvature. That's a twentieth of a millionth in pitch, and
@@ -62,6 +62,44 @@ pub fn Modes.next(edit self) -> Mode? {
 
 // No mode that's still to come has less curvature than this.
 pub fn Modes.floor(self) -> F64 { @floor_of(@found.size) }
+
+pub fn first_curvature(mask: Mask) -> F64 {
+  var modes = Modes.of(mask)
+  first = modes.next() else panic("a skin has the cell that's struck")
+  first.curvature
+}
+
+// Finding a broad skin's first mode would take as long as its whole sound, so this skips it.
+pub fn narrow_curvature(mask: Mask) -> Curvature? {
+  if first_curvature_at_most(mask) <= broad_curvature { none } else { first_curvature(mask) }
+}
+
+// By Rayleigh's principle, no shape has less curvature than the first mode. This tries a flat one,
+// after enough sweeps of over-relaxation to show that each built-in shape is broad.
+fn first_curvature_at_most(mask: Mask) -> F64 {
+  var heights = mask.is_skin.map(is_skin => if is_skin { 1.0 } else { 0.0 })
+  for _ in 0..20 {
+    for cell, is_skin in mask.is_skin {
+      if is_skin { heights[cell] -= 0.45 * bulge_at(heights, cell) }
+    }
+  }
+
+  var total = 0.0
+  for cell, is_skin in mask.is_skin {
+    if is_skin { total += heights[cell] * bulge_at(heights, cell) }
+  }
+
+  total / math.dot(heights, heights)
+}
+
+// The cell on the left comes last, since a sweep has only just changed it.
+inline fn bulge_at(heights: [F64], cell: Cell) -> F64 {
+  4.0 * heights[cell]
+    - heights[cell - side]
+    - heights[cell + side]
+    - heights[cell + 1]
+    - heights[cell - 1]
+}
 
 data Range { low: F64, high: F64 }
 

@@ -41,6 +41,10 @@ fn expect_all_modes(mask: Mask) {
   expected = plain_curvatures(mask)
   found = curvatures_of(mask, expected.size + 1)
   expect found.size == expected.size
+  if expected.first() is some(first) {
+    expect first_curvature_at_most(mask) >= first * (1.0 - resolution)
+  }
+
   for at, curvature in found { expect (curvature / expected[at]).is_near(1.0, resolution) }
 }
 

@@ -1,5 +1,6 @@
 import ./drawing
 import ./layout
+import ./modes
 
 // The rim runs through the outermost characters that the formula covers, so the skin has all of the
 // characters inside it, and about half of each one on it.
@@ -29,4 +30,9 @@ test "each shape is closed, and its skin has the area that its formula gives" {
 
 test "each shape fits in 80 columns" {
   expect each(Shape.all).drawing().lines().all(line => line.size <= 80)
+}
+
+test "each shape is known to be broad, without a search for its first mode" {
+  mask = layout.lay_out(drawing.trace_outline(each(Shape.all).drawing()), none, none).mask
+  expect modes.narrow_curvature(mask) is none
 }

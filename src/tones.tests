@@ -7,11 +7,8 @@ import ./tuning { Density, Meters, Tension, Tuning, sample_rate }
 import ./wav
 
 fn slack_drum(mask: Mask, strike: Cell, pickup: Cell) -> Drum {
-  Drum {
-    layout: Layout { mask, strike, pickup },
-    tuning: Tuning { size: 2.0, density: 0.26, tension: 100.0, damping: 0.0 },
-    mallet: :hard,
-  }
+  tuning = Tuning { size: 2.0, density: 0.26, tension: 100.0, damping: 0.0 }
+  Drum(Layout { mask, strike, pickup }, tuning, :hard)
 }
 
 // A mode that's missing, made up, out of tune or too loud would leave a difference.
@@ -26,7 +23,7 @@ test "all of a skin's tones add up to its sound" (
   mask = Mask.of((x, y) => x <= 6 and y <= 4 and (y == 2 or rng.below(4) > 0))
   (strike, pickup) = (grid.cell_at(1 + rng.below(6), 2), grid.cell_at(1 + rng.below(6), 2))
   tuning = Tuning { size, density, tension, damping: 0.0 }
-  drum = Drum { layout: Layout { mask, strike, pickup }, tuning, mallet }
+  drum = Drum(Layout { mask, strike, pickup }, tuning, mallet)
   tones = separate_tones(drum, 40)
 
   // Each mode's velocity has a crest when the mallet is halfway through its push.
@@ -68,12 +65,10 @@ test "the count doesn't change a level, though it cuts between tones that ring a
 
 test "a tiny skin has only as many tones as cells, and none that's too high for the sound" {
   cell = grid.cell_at(1, 1)
-  drum = slack_drum(Mask.of((x, y) => x <= 3 and y == 1), cell, cell)
+  layout = Layout { mask: Mask.of((x, y) => x <= 3 and y == 1), strike: cell, pickup: cell }
   (size, count) = each((2.0, 3), (0.15, 1), (0.1, 0))
-  expect of(
-    Drum { ..drum, tuning: Tuning { size, density: 0.26, tension: 2000.0, damping: 0.0 } },
-    8,
-  ).size == count
+  drum = Drum(layout, Tuning { size, density: 0.26, tension: 2000.0, damping: 0.0 }, :hard)
+  expect of(drum, 8).size == count
 }
 
 test "a table rounds each field only as it's printed, and has no negative zero" {

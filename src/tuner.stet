@@ -1,6 +1,6 @@
 // Chooses the tension that brings a drum's first tone nearest to a note.
 import ./grid { Mask }
-import ./modes { Modes }
+import ./modes
 import ./note { Note }
 import ./tuning { Density, Meters, Tension, Tuning }
 
@@ -24,9 +24,7 @@ pub OutOfRange is Shown {
 }
 
 pub fn tension_for(note: Note, mask: Mask, size: Meters, density: Density) -> Tension {
-  var modes = Modes.of(mask)
-  first = modes.next() else panic("a skin has the cell that's struck")
-  nearest_tension(note.hertz, first.curvature, size, density)
+  nearest_tension(note.hertz, modes.first_curvature(mask), size, density)
 }
 
 // This tries every tension, since the pitch doesn't always rise with it. It drops a little wherever

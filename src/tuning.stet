@@ -14,8 +14,13 @@ pub const sample_rate = 44_100
 // A sound can only hold the pitches under this, in hertz.
 pub const pitch_limit = F64(sample_rate) / 2.0
 
-// κ, in radians per cell. A ripple that's a third as long as the drum dies twice as fast as σ says.
+// κ on a broad skin, in radians per cell. A ripple that's a third as long as the drawing dies twice
+// as fast as σ says.
 const ripple_wavenumber = 3.0 * tau / F64(grid.side - 1)
+
+// A skin is broad if its first mode has no more curvature than this, and so dies at most a third
+// faster than σ says. The built-in shapes all are. On a narrow skin, κ grows to keep it at a third.
+pub const broad_curvature = ripple_wavenumber * ripple_wavenumber / 3.0
 
 // The most stiffness + 2 * friction that a step may have. The simulation blows up near 0.5.
 const max_load = 0.49
@@ -37,7 +42,15 @@ pub type Damping = F64 where it == 0.0 or 0.1 <= it <= 100.0, "has to be 0, or f
 
 pub type StepsPerSample = Int where 1 <= it <= max_steps_per_sample
 
-pub data Tuning { size: Meters, density: Density, tension: Tension, damping: Damping }
+pub type Curvature = F64 where least_curvature <= it <= most_curvature
+
+pub data Tuning {
+  size: Meters,
+  density: Density,
+  tension: Tension,
+  damping: Damping,
+  narrow_curvature: Curvature? = none,  // That of the skin's first mode, if it may not be broad.
+}
 
 // The coefficients of one time step, with lengths in cells and times in steps.
 pub data Step {
@@ -79,19 +92,19 @@ pub proof fn every_damped_ripple_shrinks(tuning: Tuning, curvature: F64) {
 
 // Energy should fall at the rate 2σ or faster, and rounding the coefficients leaves 90% of that.
 pub proof fn damping_survives_rounding(tuning: Tuning, curvature: F64) {
-  require least_curvature <= curvature <= most_curvature
+  require (tuning.narrow_curvature else least_curvature) <= curvature <= most_curvature
   claim (1.0 - energy_kept(tuning.step(), curvature)) * F64(sample_rate * tuning.steps_per_sample())
     >= 0.9 * 2.0 * tuning.damping
 
   if tuning.damping > 0.0 {
     steps = tuning.steps_per_sample()
     loss = tuning.loss() / F64(steps)
-    most_of_a_loss_survives(loss)
+    a_loss_survives_rounding(loss)
 
     // The friction makes up the rest, even for the longest ripple.
-    prove F64(tuning.step().friction) >= 45.3 * loss
+    prove F64(tuning.step().friction) * curvature >= 0.0453 * loss
 
-    // Together they take 0.855 + 45.3 × 0.001 of the loss, which is just over nine tenths.
+    // Together they take 0.855 + 0.0453 of the loss, which is just over nine tenths.
     prove 1.0 - energy_kept(tuning.step(), curvature) >= 0.9002 * loss
     prove loss * F64(sample_rate * steps) >= 1.9999 * tuning.damping
   }
@@ -100,16 +113,33 @@ pub proof fn damping_survives_rounding(tuning: Tuning, curvature: F64) {
 // Nor may the first tone fade much faster than that. The rest of the way to 1.5 is for the
 // difference between a step's loss and its logarithm.
 pub proof fn first_tone_lasts(tuning: Tuning, curvature: F64) {
-  require least_curvature <= curvature <= 4.0
+  require least_curvature <= curvature <= (tuning.narrow_curvature else broad_curvature)
   claim (1.0 - energy_kept(tuning.step(), curvature)) * F64(sample_rate * tuning.steps_per_sample())
     <= 1.49 * 2.0 * tuning.damping
+
+  if tuning.damping > 0.0 {
+    steps = tuning.steps_per_sample()
+    loss = tuning.loss() / F64(steps)
+    a_loss_survives_rounding(loss)
+    prove F64(tuning.step().friction) * curvature <= 0.334 * loss
+    prove 1.0 - energy_kept(tuning.step(), curvature) <= 1.485 * loss
+    prove loss * F64(sample_rate * steps) <= 2.0001 * tuning.damping
+  }
 }
 
 // F32s just under 1 are 6e-8 apart. The least loss rounds to three such gaps, so the worst case is
-// three and a half that round to three.
-proof fn most_of_a_loss_survives(loss: F64) {
+// three and a half that round to three or four.
+proof fn a_loss_survives_rounding(loss: F64) {
   require 1.67e-7 <= loss <= 0.005
   claim 1.0 - F64(F32(1.0 - loss)) >= 0.855 * loss
+  claim 1.0 - F64(F32(1.0 - loss)) <= 1.15 * loss
+
+  // Each of these limits is just under a point where the loss rounds to one more gap.
+  prove if loss <= 2.08e-7 { F32(1.0 - loss) >= F32(1.0 - 2.08e-7) }
+  prove if loss <= 2.68e-7 { F32(1.0 - loss) >= F32(1.0 - 2.68e-7) }
+  prove if loss <= 3.27e-7 { F32(1.0 - loss) >= F32(1.0 - 3.27e-7) }
+  prove if loss <= 3.87e-7 { F32(1.0 - loss) >= F32(1.0 - 3.87e-7) }
+  prove if loss <= 4.47e-7 { F32(1.0 - loss) >= F32(1.0 - 4.47e-7) }
 }
 
 // These three are for a step that lasts a whole sample.
@@ -119,7 +149,10 @@ fn Tuning.stiffness(self) -> F64 {
 }
 
 fn Tuning.loss(self) -> F64 { 2.0 * @damping / F64(sample_rate) }
-fn Tuning.friction(self) -> F64 { @loss() / (ripple_wavenumber * ripple_wavenumber) }
+
+fn Tuning.friction(self) -> F64 {
+  @loss() / max(ripple_wavenumber * ripple_wavenumber, 3.0 * (@narrow_curvature else 0.0))
+}
 
 fn Tuning.load(self, steps: StepsPerSample) -> F64 {
   @stiffness() / F64(steps * steps) + 2.0 * @friction() / F64(steps)
