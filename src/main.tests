@@ -98,6 +98,18 @@ test "a piped drawing's sound replaces no text, even one that starts like a soun
   })
 }
 
+const square = "#####\n#   #\n#####\n"
+const ell = "#######\n#     #\n#     #######\n#           #\n#           #\n#############\n"
+
+test "one drawing's sound doesn't replace another drawing" with scenarios {
+  with_tool(() => {
+    write_file("square.txt", square)
+    write_file("ell.txt", ell)
+    expect_refusal("play square.txt -o ell.txt --seconds 0.001", 2, "isn't a WAV file")
+    expect read_file("ell.txt") == ell
+  })
+}
+
 test "a sound that can't be saved is reported" with scenarios {
   with_tool(() => expect_refusal("play strip -o no/out.wav --seconds 0.001", 3, "couldn't write"))
 }
