@@ -7,7 +7,7 @@ import server/scenarios {
 const strip = "+{"-".repeat(20)}+\n|{" ".repeat(20)}|\n+{"-".repeat(20)}+\n"
 
 fn with_tool(scene: fn()) {
-  scenarios.run(main, autostart: false, files: [("strip", strip)], scene)
+  scenarios.run(main, autostart: false, files: [("strip", strip), ("speck", speck)], scene)
 }
 
 fn sound_of(options: Str) -> List<u8> {
@@ -110,6 +110,34 @@ test "one drawing's sound doesn't replace another drawing" with scenarios {
   })
 }
 
+// What a file starts with. Some start as a WAV file does, but only the first goes on as one.
+table Opening | bytes: Str {
+  sound       | "RIFF$\0\0\0WAVEfmt \u{10}\0\0\0\u{1}\0\u{1}\0@\u{1f}\0\0@\u{1f}\0\0\u{1}\0\u{8}\0data\0\0\0\0"
+  nothing     | ""
+  drawing     | "#####\n#   #\n#####\n"
+  video       | "RIFF$\0\0\0AVI LIST\u{10}\0\0\0hdrlavih8\0\0\0\0\0\0\0\0\0\0\0\0\0\0\0"
+  prose       | "RIFF is WAVE's container, and these are my notes on it"
+}
+
+test "a file is replaced just if it's a sound or empty, however the drawing comes" (
+  opening: Opening,
+  rest: List<u8>,
+  is_piped: Bool,
+) with scenarios {
+  contents = concat([opening.bytes, rest])
+  with_tool(() => {
+    write_file("kept", contents)
+    options = "-o kept --seconds 0.001 --damping 0"
+    result = run_command("play {if is_piped { "-" } else { "speck" }} {options}", input: speck)
+    if opening is :sound or contents.is_empty() {
+      expect result == CommandResult {} and read_file_bytes("kept")?.size == 44 + 2 * 44
+    } else {
+      expect result.exit_code == 2 and result.stderr.contains("isn't a WAV file")
+      expect read_file_bytes("kept") == contents
+    }
+  })
+}
+
 test "a sound that can't be saved is reported" with scenarios {
   with_tool(() => expect_refusal("play strip -o no/out.wav --seconds 0.001", 3, "couldn't write"))
 }
@@ -175,7 +203,6 @@ test "tones refuses and sketches just as play does" with scenarios {
   with_tool(() => {
     write_file("open", "+-- --+\n|     |\n+-----+\n")
     write_file("binary", [u8(0xff), 0xfe])
-    write_file("speck", speck)
     listed = run_command("tones {arguments}")
     played = run_command("play {arguments} -o out.wav --seconds 0.001")
     expect listed.stderr != "" and listed.stderr == played.stderr
@@ -200,7 +227,6 @@ test "--note gives the bytes of the tension that it prints, whatever the damping
   skin = each("--size 2", "--size 2 --density 0.6")
   options = "{skin} --damping {each(0, 100)} --seconds 0.005"
   with_tool(() => {
-    write_file("speck", speck)
     listed = run_command("tones speck {skin} --note A5 --count 1").stdout
     [_, tension, ..] = listed.words().list() else panic("nothing was printed")
     expect listed.contains("\tA5\t+0\t")
@@ -228,10 +254,7 @@ test "a note that's wrong, out of range or given with a tension is refused" with
     ("--note E10", "A smaller --size would help"),
   )
 
-  with_tool(() => {
-    write_file("speck", speck)
-    expect_refusal("{command} {options}", 2, message)
-  })
+  with_tool(() => { expect_refusal("{command} {options}", 2, message) })
 }
 
 test "a density out of range is refused, with the range and the unit" with scenarios {

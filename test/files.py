@@ -1,8 +1,10 @@
 #!/usr/bin/env python3
 # Tries each way that a shell can hand the built program a drawing, and take its sound. A simulated
 # machine has no redirections or real pipes.
+import fcntl
 import os
 import subprocess
+import time
 from pathlib import Path
 
 DRAWING = b"\n+---+\n|   |\n+---+\n"
@@ -57,6 +59,30 @@ for way_in in WAYS_IN:
         if exit_code_of(command) != 2 or drawing.read_bytes() != DRAWING:
             failures.append(f"didn't protect the drawing: {command}")
         os.remove("hard-link")
+
+# Nor is any other text, and a device still takes the sound.
+other = Path("other")
+Path("link-to-other").symlink_to(other)
+for way_in in WAYS_IN:
+    for name, code in [("other", 2), ("link-to-other", 2), ("/dev/null", 0)]:
+        other.write_bytes(DRAWING)
+        command = way_in.format(f"-o {name}")
+        if exit_code_of(command) != code or other.read_bytes() != DRAWING:
+            failures.append(f"didn't leave the other file, and exit with {code}: {command}")
+
+# That goes for a file that's made during the run too. A full pipe holds the run at its sketch.
+for engine in [[], ["--plain"]]:
+    other.unlink()
+    reader, writer = os.pipe()
+    os.write(writer, bytes(fcntl.fcntl(writer, fcntl.F_GETPIPE_SZ)))
+    command = [os.environ["PROGRAM"], *"play drawing -o other --seconds 0.01 --show".split()]
+    with subprocess.Popen(command + engine, stderr=writer) as run, open(reader, "rb") as errors:
+        os.close(writer)
+        time.sleep(0.5)
+        other.write_bytes(DRAWING)
+        errors.read()
+    if run.returncode != 2 or other.read_bytes() != DRAWING or list(Path().glob(".*")):
+        failures.append(f"didn't protect a file that was made during the run: {engine}")
 
 # The exit code says which of the two files is at fault, whatever is wrong with it.
 Path("loop").symlink_to("loop")
