@@ -13,7 +13,8 @@
 4. The vector code gives exactly the samples of the plain cell-by-cell version.
 5. The drum that I hear is the one that I drew, at the pitch that physics gives it.
 6. The sound file opens in an ordinary player, and never clips.
-7. My drawing is never overwritten, and a run that fails leaves no half-written sound.
+7. No run replaces my drawing, or any file that holds anything but a sound, and a run that fails
+   leaves no half-written sound.
 8. The list of tones is true to the sound, for any shape and settings: each tone is within a cent of
    where the undamped drum rings, and no mode below the last one listed is missing or made up.
 9. With `--note`, the first tone is within a cent of my note, and the sound has exactly the bytes that
@@ -38,8 +39,8 @@
   then, and 16 MB a minute with `--plain`.
 - If a sound fades to half of its peak and later outdoes that peak, it's computed twice, and so takes
   twice as long.
-- The file that `-o` names is replaced without asking, unless it's the drawing. A drawing that's piped
-  in could be from any file, so then only a WAV file or an empty one is replaced.
+- A file counts as a WAV file by its first 44 bytes, whichever program wrote it. RF64 and big-endian
+  ones don't count. `-o /dev/stdout` goes by the file that standard output is sent to, if there is one.
 - Ctrl-C, SIGTERM or a hangup during a save removes the unfinished file. A harder kill or a power cut
   can leave it, hidden beside the output, until the next save to that name.
 - A note's name is a capital from A to G, at most one `#` or `b`, and an octave. The octave is the

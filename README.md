@@ -31,7 +31,7 @@ ring. `--show` sketches the skin that was chosen.
 
 | Option | Default | Meaning |
 |-|-|-|
-| `-o FILE` | | The WAV file to write, or `-` for standard output |
+| `-o FILE` | | The WAV file to write, or `-` for standard output. A file that's already there is only replaced if it's a WAV file or empty |
 | `--strike X,Y` | off center, in the largest area | Where to strike, in percent across and down the drawing |
 | `--pickup X,Y` | the strike point | Where to listen |
 | `--tension N` | 2000 | Newtons per meter, from 100 to 20000. Four times as much is an octave higher |
@@ -45,8 +45,8 @@ ring. `--show` sketches the skin that was chosen.
 | `--plain` | | Use the cell-by-cell code, which writes the same bytes more slowly |
 
 It exits with 1 if the drawing, the strike or the pickup won't do, with 2 for a wrong option, a note
-out of range or a drawing that can't be read or might be overwritten, and with 3 if the sound can't be
-written.
+out of range, a drawing that can't be read or a file at `-o` that isn't a WAV file, and with 3 if the
+sound can't be written.
 
 ## Listing the tones
 
@@ -91,6 +91,8 @@ more, at the few tensions where it takes one more step to a sample.
   wave dies on the way, the file is silent.
 - Where standard output goes isn't checked, so the shell's `>> drawing` adds to your drawing, and
   `> drawing` empties it.
+- `-o` is checked at the start, and again once the sound has been written beside it. A file that's put
+  there in the moment after that, while the disk catches up, is still replaced.
 - The loudest tone listed shows `0` dB, however faint it is. If a long, narrow neck or too soft a
   mallet leaves every listed tone too faint for the sound file to hold, their levels mean little.
 - Under about 9 Hz, as on a large, slack, heavy skin, the two decimals of `Hz` can be over a cent
@@ -147,9 +149,10 @@ Proved:
 - **Damping takes energy from the first tone at 0.9 to 1.5 times the rate that `--damping` asks,** and
   from each overtone at 0.9 times or more. This too is for one step. It takes for granted that a narrow
   skin was recognized and its first mode found, which is only tested.
-- **The sound is the only file that's ever written, and a file that `-o` names is first checked not to
-  be the drawing.** `tones` writes no file. Standard output isn't checked. That the check gives the right
-  answer is only tested: for the drawing's own name, links, standard input and pipes.
+- **The sound is the only file that's ever written, and a file that `-o` names is checked first.**
+  `tones` writes no file. Standard output isn't checked. That the check only passes a sound or an empty
+  file is only tested: for generated contents, links, standard input and pipes. So is the second check,
+  at the end of the run.
 - **`--note` chooses the nearest tension,** in whole tenths from 100 to 20000, going by the pitch that's
   worked out for the undamped drum. A note between two tensions' pitches is never refused, and a refused
   one writes nothing. Reading the note's name, working out the pitches, and refusing a note that's out

@@ -78,11 +78,11 @@ table Exit    | code: u8 {
 
 type Failure { exit: Exit, message: Text }
 
-// The sound is all that's ever saved, and only where `protect_drawing` has just allowed it.
+// The sound is all that's ever saved, and only where `protect_output` has just allowed it.
 claim never uses files except [files.read, save_sound]
 
 claim before save_sound(_, _, _, out) {
-  if out is some(path) { last protect_drawing(_, asked) returned _ and asked == path }
+  if out is some(path) { last protect_output(_, asked) returned _ and asked == path }
 }
 
 fn main() -> u8 {
@@ -109,7 +109,7 @@ fn play(input: Path?, options: Play) {
   source = read_source(input) catch e { fail Failure { exit: :bad_request, message: "{e}" } }
   out = options.out.path()
   if out is some(path) {
-    protect_drawing(source.origin, path) catch io.Error(e) { fail cannot_write(e) }
+    protect_output(source.origin, path) catch io.Error(e) { fail cannot_write(e) }
   }
 
   placed = source.lay_out(options.strike, options.pickup, options.show)
@@ -123,7 +123,7 @@ fn play(input: Path?, options: Play) {
   )
 
   sample_count = (options.seconds * F64(sample_rate)).round().to_int() else panic("it's in range")
-  save_sound(drum, sample_count, options.plain, out) catch e { fail cannot_write(e) }
+  save_sound(drum, sample_count, options.plain, out) catch io.Error(e) { fail cannot_write(e) }
 }
 
 fn list_tones(input: Path?, options: Tones) {
@@ -176,17 +176,21 @@ fn save_sound(drum: Drum, sample_count: Size, is_plain: Bool, out: Path?) {
 
 // A signal cancels a save, which removes its unfinished file, and only then ends the run.
 fn write(out: Path?, fill: fn(fn([u8]) fails io.Error) fails io.Error) {
-  if is_stream(out) { return io.save_or_print(out, fill) }
+  path = out else return io.save_or_print(none, fill)
+  if is_stream(path) { return io.save_or_print(path, fill) }
 
-  (_, received) = sockets.until_signal([:int, :term, :hup], 5s, () => io.save_or_print(out, fill))
+  (_, received) = sockets.until_signal([:int, :term, :hup], 5s, () => {
+    io.save_or_print(path, add => {
+      fill(add)
+      refuse_unless_replaceable(path)  // A long run leaves time for someone to make a file there.
+    })
+  })
+
   if received is some(signal) { Signals.exit_with_signal(signal) }
 }
 
 // A pipe or a terminal has nothing to clean up, and a write to one may block past a cancel.
-fn is_stream(out: Path?) -> Bool {
-  path = out else return true
-  io.stat(path) is some(target) and target.kind is not :file
-}
+fn is_stream(path: Path) -> Bool { io.stat(path) is some(target) and target.kind is not :file }
 
 // A drawing as it was read. Its origin is the file that it's kept in, which a pipe doesn't tell.
 data Source { bytes: List<u8>, origin: io.Stat? }
@@ -199,17 +203,25 @@ fn read_source(input: Path?) -> Source {
   Source { bytes: file.read_all(), origin: if stat.kind is :file { stat } else { none } }
 }
 
-// Fails if the output may be the drawing. With no origin, any file could be, except a sound.
-fn protect_drawing(origin: io.Stat?, output: Path) {
-  target = io.stat(output) else return
-  if origin is some(input) {
-    if target.is_same_file(input) {
-      fail Failure { exit: :bad_request, message: "--out would overwrite the drawing" }
-    }
-  } else if target.kind is :file and target.size > 0 and not holds_a_sound(output) {
+// Fails if the output is the drawing, or any other file that mustn't be replaced.
+fn protect_output(origin: io.Stat?, output: Path) {
+  if origin is some(input) and io.stat(output) is some(target) and target.is_same_file(input) {
     fail Failure {
       exit: :bad_request,
-      message: "--out isn't a WAV file, and may be the drawing. Remove it, or choose another name",
+      message: "--out would overwrite the drawing, which isn't a WAV file",
+    }
+  }
+
+  refuse_unless_replaceable(output)
+}
+
+// An ordinary file may only be replaced if it's empty or a sound.
+fn refuse_unless_replaceable(output: Path) {
+  target = io.stat(output) else return
+  if target.kind is :file and target.size > 0 and not holds_a_sound(output) {
+    fail Failure {
+      exit: :bad_request,
+      message: "--out isn't a WAV file. Remove it, or choose another name",
     }
   }
 }

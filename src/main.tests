@@ -93,7 +93,7 @@ test "a piped drawing's sound replaces no text, even one that starts like a soun
   with_tool(() => {
     write_file("kept", text)
     result = run_command("play - -o kept", input: strip)
-    expect result.exit_code == 2 and result.stderr.contains("may be the drawing")
+    expect result.exit_code == 2 and result.stderr.contains("isn't a WAV file")
     expect read_file("kept") == text
   })
 }
@@ -146,7 +146,7 @@ test "whatever fails, the sound file is the old one or the new one" with scenari
   // The second is quick because its mallet covers one cell. Undamped, neither looks for a mode.
   options = each("--plain", "--size 2 --mallet hard")
   with_tool(() => {
-    write_file("out.wav", "old")
+    write_file("out.wav", wav.encode([1.0]))
     check_all_or_nothing("play strip -o out.wav --seconds 0.001 --damping 0 {options}")
   })
 }

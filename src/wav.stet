@@ -47,9 +47,10 @@ pub fn header_for(sample_count: Size) -> List<u8> {
   bytes
 }
 
-// Whether these bytes begin a WAV file, which may be another program's.
+// Whether these bytes begin a WAV file, which may be another program's. A header's small numbers
+// give it zero bytes, which no text has.
 pub fn is_header(bytes: [u8]) -> Bool {
-  bytes.starts_with("RIFF") and bytes.slice(8, 12) == "WAVE".bytes
+  bytes.starts_with("RIFF") and bytes.slice(8, 12) == "WAVE".bytes and bytes.has(0)
 }
 
 pub fn peak_of(samples: [F32]) -> F32 {

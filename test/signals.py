@@ -12,11 +12,13 @@ Path("drawing").write_text("+---+\n|   |\n+---+\n")
 folder = Path("sounds")
 folder.mkdir()
 out = folder / "out.wav"
+brief = "play drawing -o - --seconds 0.01".split()
+old_sound = subprocess.check_output([os.environ["PROGRAM"], *brief])
 
 
 def signal_a_save(number, disposition):
     """Returns the exit code of a run that starts with that disposition for the signal."""
-    out.write_bytes(b"old")
+    out.write_bytes(old_sound)
     command = [os.environ["PROGRAM"], "play", "drawing", "-o", out]
     command += ["--damping", "100", "--seconds", str(SECONDS)]
     with subprocess.Popen(command, preexec_fn=lambda: signal.signal(number, disposition)) as run:
@@ -35,7 +37,7 @@ def is_finished():
 # On a busy machine, a signal may come too late to stop the save.
 for number in [signal.SIGINT, signal.SIGTERM, signal.SIGHUP]:
     code = signal_a_save(number, signal.SIG_DFL)
-    assert is_finished() or (code == -number and out.read_bytes() == b"old"), (number, code)
+    assert is_finished() or (code == -number and out.read_bytes() == old_sound), (number, code)
 
 # Under nohup, a hangup stops nothing.
 assert signal_a_save(signal.SIGHUP, signal.SIG_IGN) == 0 and is_finished()
