@@ -287,3 +287,39 @@ test "a density of 0.26 changes nothing, nor does doubling it with the tension" 
     expect run_command("tones - --size 2 {other}", input: speck).stdout.lines()[1..] == listed[1..]
   })
 }
+
+const captioned = "#########\n#       #\n#       #\n#       #\n#########\n\ngoatskin\n"
+
+const broken_frame = """
+   ___________ ____
+  /                \\
+  |     +----+     |
+  |     |    |     |
+  |     +----+     |
+  \\________________/
+  """
+
+fn is_warning(stderr: Str) -> Bool {
+  stderr.lines().size == 1
+    and ["aren't part of this skin's rim", "--size", "--show"].all(words => stderr.contains(words))
+}
+
+test "a caption or a broken outer rim brings a warning, and the same tones" with scenarios {
+  (text, options, tension, tone) = each(
+    (captioned, "--strike 30,25 --note A2", "704.7", "110.00\t1.000\tA2\t+0"),
+    (broken_frame, "--strike 45,55", "2000.0", "477.90\t1.000\tA#4\t+43"),
+  )
+
+  with_tool(() => {
+    listed = run_command("tones - {options} --count 1", input: text)
+    expect listed.stdout == "tension {tension} N/m\n{heading}1\t{tone}\t0\n"
+    expect listed.exit_code == 0 and is_warning(listed.stderr)
+  })
+}
+
+test "--help says that --size is that of the whole drawing" with scenarios {
+  with_tool(() => {
+    help = run_command("{each("play", "tones")} --help").stdout
+    expect help.contains("the longer side of the whole drawing")
+  })
+}
