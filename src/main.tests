@@ -1,4 +1,5 @@
 // These tests run the real main on a simulated machine.
+import random
 import server/scenarios {
   CommandResult, check_all_or_nothing, read_file, read_file_bytes, run_command, write_file,
 }
@@ -321,5 +322,67 @@ test "--help says that --size is that of the whole drawing" with scenarios {
   with_tool(() => {
     help = run_command("{each("play", "tones")} --help").stdout
     expect help.contains("the longer side of the whole drawing")
+  })
+}
+
+type Place = (Int, Int)
+
+// The places that can be reached from `start`, by way of those that pass a test.
+fn spread(start: Place, cuts_corners: Bool, can_enter: fn(Place) -> Bool) -> List<Place> {
+  var places: List<Place> = [start], next = 0
+  while places.get(next) is some((x, y)) {
+    next += 1
+    for at in 0..9 {
+      place = (x + at % 3 - 1, y + at / 3 - 1)
+      if (cuts_corners or at % 2 == 1) and can_enter(place) { _ = places.push_unique(place) }
+    }
+  }
+
+  places
+}
+
+// The drawing is a room with its corner at the top left, and some boxes, lines and dots. The model
+// works on the characters, where the code works on the grid.
+test "there's a warning just if some group of marks nowhere borders the struck room"
+    with scenarios {
+  var rng = random.new(each(0..100)), marks = Set<Place>(), right = 0, bottom = 0
+  var boxes: List<[Int; 4]> = [[0, 0, 2 + rng.below(14), 2 + rng.below(8)]]
+  for _ in 0..3 {
+    boxes.push([rng.below(12), rng.below(7), rng.below(6), rng.below(4)])
+  }
+
+  for [left, top, width, height] in boxes {
+    for x in left..=left + width { marks.extend([(x, top), (x, top + height)]) }
+    for y in top..=top + height { marks.extend([(left, y), (left + width, y)]) }
+    (right, bottom) = (max(right, left + width), max(bottom, top + height))
+  }
+
+  start: Place = (1 + rng.below(boxes[0][2] - 1), 1 + rng.below(boxes[0][3] - 1))
+  if marks.has(start) { return }
+
+  room = spread(start, false, place => not marks.has(place))
+  has_strays = marks.any(mark => {
+    not spread(mark, true, place => marks.has(place)).any(((x, y)) => {
+      [(x - 1, y), (x + 1, y), (x, y - 1), (x, y + 1)].any(place => room.has(place))
+    })
+  })
+
+  rows = List.filled_by(bottom + 1, y => {
+    List.filled_by(right + 1, x => if marks.has((x, y)) { "#" } else { " " }).join("")
+  })
+
+  strike = "{100.0 * F64(start.0) / F64(right)},{100.0 * F64(start.1) / F64(bottom)}"
+  with_tool(() => {
+    options = "--strike {strike} --seconds 0.001 --damping 0 --mallet hard"
+    result = run_command("play - -o out.wav {options}", input: rows.join("\n"))
+    expect result.exit_code == 0
+    expect if has_strays { is_warning(result.stderr) } else { result.stderr == "" }
+  })
+}
+
+test "no built-in shape brings a warning" with scenarios {
+  with_tool(() => {
+    result = run_command("play - -o out.wav --seconds 0.001", input: each(Shape.all).drawing())
+    expect result == CommandResult {}
   })
 }
