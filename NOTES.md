@@ -24,8 +24,9 @@
 11. Doubling both the density and the tension changes neither the sound nor its tones.
 
 ## Other rules
-- The rim runs through the middle of each mark. Every mark counts toward the drawing's size, so a
-  caption makes the drum smaller. Blank margins don't count.
+- The rim runs through the middle of each mark. Blank margins don't count toward the drawing's size.
+- The warning about stray marks goes by the grid, where groups whose lines touch count as one. A lone
+  mark on the skin pins it, and so borders it and brings no warning. Nor does a tail on the rim.
 - A drawing is UTF-8. A tab or another control character, as in a color code, is refused, since its
   width is unknown, but ASCII white space at the end of a line is ignored. A wide character or an
   emoji is two marks. Braille's empty cell and the Hangul fillers are blanks.

@@ -27,6 +27,10 @@ If the lines enclose several areas, the skin is the one you strike, or else the 
 inside that area cuts a hole. So to hear a thin ring and not the disk inside it, put `--strike` on the
 ring. `--show` sketches the skin that was chosen.
 
+`--size` is the longer side of the whole drawing, so a caption or another outline makes the drum
+smaller. If a group of marks nowhere borders the skin, `play` and `tones` warn of it on standard error,
+and carry on. That also shows when a gap in an outer rim has left you with only its hole.
+
 ## Options of `play`
 
 | Option | Default | Meaning |
@@ -37,7 +41,7 @@ ring. `--show` sketches the skin that was chosen.
 | `--tension N` | 2000 | Newtons per meter, from 100 to 20000. Four times as much is an octave higher |
 | `--note NOTE` | | Choose the tension that gives this first tone, in place of `--tension` |
 | `--damping N` | 3 | How fast the sound dies: 0, or from 0.1 to 100. The first tone falls 60 dB in about 7/N seconds, or 5/N on a narrow skin, and overtones sooner. A slack or heavy skin that's too damped to swing settles more slowly |
-| `--size N` | 0.5 | The drum's longer side in meters, from 0.1 to 2 |
+| `--size N` | 0.5 | The longer side of the whole drawing in meters, from 0.1 to 2 |
 | `--density N` | 0.26 | The skin's weight in kilograms per square meter, from 0.05 to 5. Four times as much is an octave lower. An offcut of 10 × 10 cm that weighs 6 g is 0.6 |
 | `--mallet NAME` | `medium` | `hard`, `medium` or `soft` |
 | `--seconds N` | 2 | How long to record |
@@ -168,7 +172,8 @@ Only tested:
   reaches exact silence. An undamped drum keeps ringing.
 - The built program writes the same file as with `--plain`, on one to four cores, and for a drum that
   fades and then outdoes its peak. `--seconds` gives the right number of samples.
-- The skin covers the blanks of the room that's struck in the drawing, and no other characters.
+- The skin covers the blanks of the room that's struck in the drawing, and no other characters. There's a
+  warning just if some group of marks nowhere borders that room.
 - A square's first pitches are within 0.2% of theory, and the drawn circle's within 2%. A rectangle's
   first 20 ms, once the mallet has left, are within 4% of the exact solution. The mallet's force and
   the pitch aren't part of any proof.

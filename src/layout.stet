@@ -94,6 +94,28 @@ pub fn lay_out(outline: Outline, strike: Point?, pickup: Point?) -> Layout {
   Layout { mask: Mask { is_skin }, strike: strike_cell, pickup: pickup_cell }
 }
 
+// Whether some group of lines that touch, at a side or a corner, nowhere borders the skin.
+pub fn Layout.has_stray_lines(self, outline: Outline) -> Bool {
+  var is_stray = copy outline.is_line, rim = List<Cell>()
+  for cell, is_line in outline.is_line {
+    if is_line and neighbors_of(cell).any(neighbor => @mask.is_skin[neighbor]) { rim.push(cell) }
+  }
+
+  while rim.pop() is some(cell) {
+    if not is_stray[cell] { continue }
+
+    is_stray[cell] = false
+    (column, row) = (grid.column_of(cell), grid.row_of(cell))
+    for y in max(row - 1, 0)..=min(row + 1, side - 1) {
+      for x in max(column - 1, 0)..=min(column + 1, side - 1) {
+        if is_stray[grid.cell_at(x, y)] { rim.push(grid.cell_at(x, y)) }
+      }
+    }
+  }
+
+  is_stray.has(true)
+}
+
 fn Point.cell_in(self, outline: Outline) -> Cell {
   grid.cell_at(percent_of(@across, outline.right), percent_of(@down, outline.bottom))
 }

@@ -144,3 +144,17 @@ test "the skin covers the blanks of the room that's struck, and stops at the mar
     expect room.any(((x, y)) => (across - F64(x)).abs() < 1.0 and (down - F64(y)).abs() < 1.0)
   }
 }
+
+test "marks are stray if they stand apart, but not if they're a hole, a tail or the next room" {
+  (text, strike, has_strays) = each(
+    ("{square}\n\nlid", point(50.0, 25.0), true),
+    (frame, point(50.0, 50.0), true),
+    (frame, point(12.0, 50.0), false),
+    ("#########\n#   #\n#####", point(25.0, 50.0), false),
+    ("#####\n#   #\n#####\n     #", point(25.0, 30.0), false),
+    ("#######\n# # # #\n#######", point(50.0, 50.0), false),
+    ("#######\n#######\n### ###\n#######\n#######", point(50.0, 50.0), false),
+  )
+
+  expect layout_of(text, strike).has_stray_lines(drawing.trace_outline(text)) == has_strays
+}

@@ -20,6 +20,9 @@ const usual_size = 0.5
 // A polyester drumhead, about 0.19 mm thick.
 const usual_density = 0.26
 
+const stray_marks_warning = "drum: some marks aren't part of this skin's rim, but they still count "
+  + "toward --size. --show sketches the skin"
+
 // Turns a drawn outline into the sound of a drum with that shape.
 type Command =
   | play(drawing: cli.FileOrDash, Play)  // strike the drum in a drawing, and write its sound
@@ -33,7 +36,7 @@ data Play {
   tension: Tension?,  // in newtons per meter, from 100 to 20000 (2000 by default)
   note: Note?,  // choose the tension that gives this first tone, such as A2, F#3 or 110 (in Hz)
   damping: Damping = 3.0,  // the sound falls by 1/e this many times a second: 0, or 0.1 to 100
-  size: Meters = usual_size,  // the drum's longer side in meters, from 0.1 to 2
+  size: Meters = usual_size,  // the longer side of the whole drawing in meters, from 0.1 to 2
   density: Density = usual_density,  // the skin's kilograms per square meter, from 0.05 to 5
   mallet: Mallet = :medium,  // a softer one stirs fewer overtones
   seconds: Seconds = 2.0,  // how long to record
@@ -46,7 +49,7 @@ data Tones {
   pickup: Point?,  // where to listen, if not at the strike point
   tension: Tension?,  // in newtons per meter, from 100 to 20000 (2000 by default)
   note: Note?,  // choose the tension that gives this first tone, such as A2, F#3 or 110 (in Hz)
-  size: Meters = usual_size,  // the drum's longer side in meters, from 0.1 to 2
+  size: Meters = usual_size,  // the longer side of the whole drawing in meters, from 0.1 to 2
   density: Density = usual_density,  // the skin's kilograms per square meter, from 0.05 to 5
   mallet: Mallet = :medium,  // a softer one stirs fewer overtones
   count: tones.Count = 8,  // how many tones to list
@@ -233,10 +236,15 @@ fn holds_a_sound(path: Path) -> Bool {
 fn Source.lay_out(self, strike: Point?, pickup: Point?, shows_sketch: Bool) -> Layout {
   text = @bytes.utf8()
     else fail Failure { exit: :bad_drawing, message: "the drawing isn't UTF-8 text" }
-  placed = layout.lay_out(drawing.trace_outline(text), strike, pickup) catch e {
+  outline = drawing.trace_outline(text) catch e {
     fail Failure { exit: :bad_drawing, message: "{e}" }
   }
 
+  placed = layout.lay_out(outline, strike, pickup) catch e {
+    fail Failure { exit: :bad_drawing, message: "{e}" }
+  }
+
+  if placed.has_stray_lines(outline) { io.print_error(stray_marks_warning) }
   if shows_sketch { io.print_error(sketch.of(placed)) }
 
   placed
