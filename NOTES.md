@@ -1,9 +1,11 @@
 # Notes
 
 ## Open questions
-- Should `Hz` have more decimals for a very low tone? A heavy skin goes down to 1.58 Hz, and under about
-  9 Hz two decimals can be over a cent out. The list is to keep its form, so rule 8 is taken to apply
-  before rounding. `note` and `cents` still give the pitch to a cent.
+- Is the second reason to warn of stray marks wanted? The ticket's rule is about a group of marks that
+  nowhere borders the skin. But its case of a frame with a gap expects a warning too, and there the hole
+  rests on the bottom line, so all the marks are one group that does border it. To meet both, there's
+  also a warning if the strike's row or column leaves the skin, crosses the outside and meets another
+  mark, in both directions.
 
 ## Rules that must always hold
 1. The rim, and everything outside it, never moves.
@@ -16,7 +18,8 @@
 7. No run replaces my drawing, or any file that holds anything but a sound, and a run that fails
    leaves no half-written sound.
 8. The list of tones is true to the sound, for any shape and settings: each tone is within a cent of
-   where the undamped drum rings, and no mode below the last one listed is missing or made up.
+   where the undamped drum rings, before `Hz` is rounded to two decimals, and no mode below the last
+   one listed is missing or made up.
 9. With `--note`, the first tone is within a cent of my note, and the sound has exactly the bytes that
    `--tension` gives with the printed number.
 10. Every list, every undamped sound and every sound of a built-in shape's largest area keeps its
@@ -26,7 +29,8 @@
 ## Other rules
 - The rim runs through the middle of each mark. Blank margins don't count toward the drawing's size.
 - The warning about stray marks goes by the grid, where groups whose lines touch count as one. A lone
-  mark on the skin pins it, and so borders it and brings no warning. Nor does a tail on the rim.
+  mark on the skin pins it, and so borders it and brings no warning. Nor does a tail on the rim, or the
+  next room.
 - A drawing is UTF-8. A tab or another control character, as in a color code, is refused, since its
   width is unknown, but ASCII white space at the end of a line is ignored. A wide character or an
   emoji is two marks. Braille's empty cell and the Hangul fillers are blanks.

@@ -29,7 +29,8 @@ ring. `--show` sketches the skin that was chosen.
 
 `--size` is the longer side of the whole drawing, so a caption or another outline makes the drum
 smaller. If a group of marks nowhere borders the skin, `play` and `tones` warn of it on standard error,
-and carry on. That also shows when a gap in an outer rim has left you with only its hole.
+and carry on. They also warn of what looks like an outer rim with a gap, which leaves only its hole to
+be heard: marks on both sides of the skin, with the outside between them and its rim.
 
 ## Options of `play`
 
@@ -173,7 +174,7 @@ Only tested:
 - The built program writes the same file as with `--plain`, on one to four cores, and for a drum that
   fades and then outdoes its peak. `--seconds` gives the right number of samples.
 - The skin covers the blanks of the room that's struck in the drawing, and no other characters. There's a
-  warning just if some group of marks nowhere borders that room.
+  warning just if some group of marks nowhere borders that room, or it seems to be in a broken rim.
 - A square's first pitches are within 0.2% of theory, and the drawn circle's within 2%. A rectangle's
   first 20 ms, once the mallet has left, are within 4% of the exact solution. The mallet's force and
   the pitch aren't part of any proof.

@@ -94,8 +94,13 @@ pub fn lay_out(outline: Outline, strike: Point?, pickup: Point?) -> Layout {
   Layout { mask: Mask { is_skin }, strike: strike_cell, pickup: pickup_cell }
 }
 
-// Whether some group of lines that touch, at a side or a corner, nowhere borders the skin.
+// Whether the drawing has lines that suggest that this isn't the skin that was meant, or its size.
 pub fn Layout.has_stray_lines(self, outline: Outline) -> Bool {
+  @has_loose_lines(outline) or @is_in_broken_rim(outline)
+}
+
+// Whether some group of lines that touch, at a side or a corner, nowhere borders the skin.
+fn Layout.has_loose_lines(self, outline: Outline) -> Bool {
   var is_stray = copy outline.is_line, rim = List<Cell>()
   for cell, is_line in outline.is_line {
     if is_line and neighbors_of(cell).any(neighbor => @mask.is_skin[neighbor]) { rim.push(cell) }
@@ -114,6 +119,28 @@ pub fn Layout.has_stray_lines(self, outline: Outline) -> Bool {
   }
 
   is_stray.has(true)
+}
+
+// An outer rim with a gap may touch the hole that's heard, and then it isn't loose. But it still
+// stands on both sides of the strike, along its row or its column, with the outside in between.
+fn Layout.is_in_broken_rim(self, outline: Outline) -> Bool {
+  row = List.filled_by(side, x => grid.cell_at(x, grid.row_of(@strike)))
+  column = List.filled_by(side, y => grid.cell_at(grid.column_of(@strike), y))
+  [row, column].any(path => @is_fenced(path, outline) and @is_fenced(path.reversed(), outline))
+}
+
+// Whether a path meets a line, and then the outside again, before it first gets to the skin.
+fn Layout.is_fenced(self, path: [Cell], outline: Outline) -> Bool {
+  var has_met_line = false, is_seen = copy outline.is_line
+  for cell in path {
+    if @mask.is_skin[cell] { break }
+    if outline.is_line[cell] { has_met_line = true }
+    if has_met_line and not is_seen[cell] and not is_enclosed(flood(outline, cell, edit is_seen)) {
+      return true
+    }
+  }
+
+  false
 }
 
 fn Point.cell_in(self, outline: Outline) -> Cell {

@@ -145,10 +145,13 @@ test "the skin covers the blanks of the room that's struck, and stops at the mar
   }
 }
 
-test "marks are stray if they stand apart, but not if they're a hole, a tail or the next room" {
+test "marks are stray if they stand apart or are a broken rim, but not as a hole, tail or room" {
   (text, strike, has_strays) = each(
     ("{square}\n\nlid", point(50.0, 25.0), true),
     (frame, point(50.0, 50.0), true),
+    ("### ###\n#     #\n# ### #\n# # # #\n#######", point(50.0, 75.0), true),
+    ("#####\n#   #\n### #\n# #\n### #\n#   #\n#####", point(25.0, 50.0), true),
+    ("#######\n#     #\n# ### #\n# # # #\n#######", point(50.0, 75.0), false),
     (frame, point(12.0, 50.0), false),
     ("#########\n#   #\n#####", point(25.0, 50.0), false),
     ("#####\n#   #\n#####\n     #", point(25.0, 30.0), false),

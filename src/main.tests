@@ -343,8 +343,7 @@ fn spread(start: Place, cuts_corners: Bool, can_enter: fn(Place) -> Bool) -> Lis
 
 // The drawing is a room with its corner at the top left, and some boxes, lines and dots. The model
 // works on the characters, where the code works on the grid.
-test "there's a warning just if some group of marks nowhere borders the struck room"
-    with scenarios {
+test "there's a warning just if some marks nowhere border the room, or fence it in" with scenarios {
   var rng = random.new(each(0..100)), marks = Set<Place>(), right = 0, bottom = 0
   var boxes: List<[Int; 4]> = [[0, 0, 2 + rng.below(14), 2 + rng.below(8)]]
   for _ in 0..3 {
@@ -361,12 +360,25 @@ test "there's a warning just if some group of marks nowhere borders the struck r
   if marks.has(start) { return }
 
   room = spread(start, false, place => not marks.has(place))
-  has_strays = marks.any(mark => {
+  has_loose_marks = marks.any(mark => {
     not spread(mark, true, place => marks.has(place)).any(((x, y)) => {
       [(x - 1, y), (x + 1, y), (x, y - 1), (x, y + 1)].any(place => room.has(place))
     })
   })
 
+  outside = spread((-1, -1), false, ((x, y)) => {
+    -1 <= x <= right + 1 and -1 <= y <= bottom + 1 and not marks.has((x, y))
+  })
+
+  // Going out from the strike, whether the room's last blank is followed by the outside and a mark.
+  fences = [(-1, 0), (1, 0), (0, -1), (0, 1)].map(((across, down)) => {
+    ray = List.filled_by(20, at => (start.0 + at * across, start.1 + at * down))
+    edge = ray.find_last_where(place => room.has(place)) else panic("it starts in the room")
+    fence = ray.find_last_where(place => marks.has(place)) else panic("the room has walls")
+    ray[edge..fence].any(place => outside.has(place))
+  })
+
+  has_strays = has_loose_marks or (fences[0] and fences[1]) or (fences[2] and fences[3])
   rows = List.filled_by(bottom + 1, y => {
     List.filled_by(right + 1, x => if marks.has((x, y)) { "#" } else { " " }).join("")
   })
