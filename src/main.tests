@@ -120,11 +120,9 @@ table Opening | bytes: Str {
   prose       | "RIFF is WAVE's container, and these are my notes on it"
 }
 
-test "a file is replaced just if it's a sound or empty, however the drawing comes" (
-  opening: Opening,
-  rest: List<u8>,
-  is_piped: Bool,
-) with scenarios {
+test "a file is replaced just if it's a sound or empty, however the drawing comes" (rest: List<u8>)
+    with scenarios {
+  (opening, is_piped) = (each(Opening.all), each(false, true))
   contents = concat([opening.bytes, rest])
   with_tool(() => {
     write_file("kept", contents)
