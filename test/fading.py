@@ -4,6 +4,7 @@ import array
 import cmath
 import math
 import os
+import resource
 import subprocess
 
 RATE = 44100
@@ -52,3 +53,29 @@ for drawing, options in [
 ]:
     rate = fading_of(drawing, f"{options} --note A2", 110)
     assert 0.9 * 3 <= rate <= 1.5 * 3, (options, rate)
+
+
+def timed_play(drawing, options):
+    """Returns the samples, and the processor's time for them. One core has no waiting in that."""
+    os.environ["STET_CORES"] = "1"
+    before = resource.getrusage(resource.RUSAGE_CHILDREN).ru_utime
+    samples = play(drawing, options)
+    return samples, resource.getrusage(resource.RUSAGE_CHILDREN).ru_utime - before
+
+
+def expect_free_silence(drawing, options, seconds):
+    """The drum has died away after so many seconds, so a minute more should only take writing."""
+    short, short_time = timed_play(drawing, f"{options} --seconds {seconds}")
+    long, long_time = timed_play(drawing, f"{options} --seconds {seconds + 60}")
+    assert long[: len(short)] == short and not any(long[len(short) :]), options
+    assert long_time < 2 * short_time + 0.5, (options, short_time, long_time)
+
+
+def shape(name):
+    return subprocess.check_output([os.environ["PROGRAM"], "shape", name], text=True)
+
+
+expect_free_silence(shape("circle"), "--size 0.15", 5)
+expect_free_silence(shape("star"), "--damping 1", 15)
+expect_free_silence(shape("star"), "--density 0.05", 5)
+expect_free_silence(shape("star"), "--tension 15000", 5)
