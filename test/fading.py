@@ -4,6 +4,7 @@ import array
 import cmath
 import math
 import os
+import random
 import resource
 import subprocess
 
@@ -79,3 +80,27 @@ expect_free_silence(shape("circle"), "--size 0.15", 5)
 expect_free_silence(shape("star"), "--damping 1", 15)
 expect_free_silence(shape("star"), "--density 0.05", 5)
 expect_free_silence(shape("star"), "--tension 15000", 5)
+
+# So it is for any skin and tuning, even if the pickup is at the end of a neck and hears little.
+NECKED = "#" * 128 + "\n#" + " " * 20 + "#" * 40 + "\n#" + " " * 60 + "#\n#" + " " * 20 + "#" * 40
+NECKED += "\n" + "#" * 22
+rng = random.Random(1)
+
+
+def between(low, high):
+    return low * (high / low) ** rng.random()
+
+
+for drawing, places in 6 * [
+    (shape("star"), ""),
+    (STRIP, "--strike 10,50 --pickup 90,50"),
+    (TAILED_SQUARE, ""),
+    (NECKED, "--strike 8,50 --pickup 46,50 --mallet soft"),
+]:
+    damping = between(20, 100)
+    options = f"{places} --size {between(0.1, 1)} --tension {between(1000, 20000)}"
+    options += f" --density {between(0.05, 1)} --damping {damping}"
+    expect_free_silence(drawing, options, 0.2 + 40 / damping)
+
+# A skin that's too damped to swing creeps for a while.
+expect_free_silence(STRIP, "--size 2 --density 5 --tension 100 --damping 100", 2)
