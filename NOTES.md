@@ -42,6 +42,9 @@
 - A recording lasts from 0.001 to 48,000 seconds, which is about all that a WAV file holds. It's kept
   in memory until it's written: about 1 MB a minute once the drum has faded, 11 MB a minute until
   then, and 16 MB a minute with `--plain`.
+- Once a damped drum has died away, more seconds only cost the time to write them. That goes by the
+  whole skin, so the simulation runs on for a while after the file's last sound, typically half as long
+  again, and longer if the pickup hears little of the skin or it's too damped to swing.
 - If a sound fades to half of its peak and later outdoes that peak, it's computed twice, and so takes
   twice as long.
 - A file counts as a WAV file by its first 44 bytes, whichever program wrote it. RF64 and big-endian

@@ -113,9 +113,10 @@ skin's velocity at the pickup.
 
 src/skin.stet has the plain version of a step, and src/fast.stet the vector one, which uses up to
 four cores. To help it, src/placement.stet turns and slides the skin, src/tiling.stet shares the rows
-among threads, and src/chart.stet lists each thread's work. It stops once the skin has come to rest.
-src/motion.stet says what both do to one cell. src/tape.stet keeps the sound, packed, until it's
-written.
+among threads, and src/chart.stet lists each thread's work. src/motion.stet says what both do to
+one cell. Both stop once a damped skin has too little energy left for any sample to show in the file, so
+more seconds after that only take the time to write them. src/tape.stet keeps the sound, packed, until
+it's written.
 
 `tones` and `--note` don't run the simulation. src/modes.stet finds the modes of the same grid, by
 counting how many lie below each guess, which src/laplacian.stet can tell. A mode's pitch and level
@@ -137,7 +138,7 @@ Proved:
 - **The rim and everything outside it never move,** in the vector code or the plain code, under the
   mallet or in any step, for any shape of skin.
 - **The vector code gives the plain code's samples, bit for bit,** for every shape, setting and
-  length. That covers the tiles, the turning and sliding, and the stop at rest. It takes for granted
+  length. That covers the tiles, the turning and sliding, and stopping at the same moment. It takes for granted
   that the compiler's threads and vector instructions do what the source says.
 - **The sound is written the same way with and without `--plain`,** wherever its loudest sample
   comes: a 44-byte WAV header, and then two bytes for each sample that was asked for. The proof starts
@@ -171,6 +172,8 @@ Only tested:
 - The first tone of generated skins, broad and narrow, fades at 0.9 to 1.5 times the rate asked.
 - A damped drum fades. At the least damping a square does so at the right rate, and at the most it
   reaches exact silence. An undamped drum keeps ringing.
+- Stopping a drum that has died away changes no byte of its file, for generated settings. For drawn
+  skins and settings, a minute more of silence then takes next to no time.
 - The built program writes the same file as with `--plain`, on one to four cores, and for a drum that
   fades and then outdoes its peak. `--seconds` gives the right number of samples.
 - The skin covers the blanks of the room that's struck in the drawing, and no other characters. There's a

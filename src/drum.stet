@@ -30,19 +30,28 @@ pub fn Drum.new(layout: Layout, tuning: Tuning, mallet: Mallet) -> Drum {
   Drum { layout, tuning: Tuning { ..tuning, narrow_curvature }, mallet }
 }
 
-// About this many steps are taken together.
-const steps_per_batch = 4096
+// The mallet has left by the end of the first batch.
+const samples_per_batch = 4096
+
+// A skin that can't move faster than this has died away, even if the pickup never heard it. It may
+// not come to rest, since stopping a cell at `least_speed` can keep its neighbors trembling.
+const least_top_speed = 1e-13
+
+// A drum as it's being recorded, with its loudest sample so far. Once there's nothing more to hear,
+// it has no head.
+type Performance { head: Head?, peak: F32 = 0.0 }
 
 pub fn Drum.record(self, sample_count: Size, engine: Engine) -> List<F32> {
   claim result.size == sample_count
   claim identical(result, @sound(sample_count))
 
-  var head = engine.head_at_rest(@layout.mask), samples = List<F32>()
+  var performance = @begin(engine), samples = List<F32>()
   while samples.size < sample_count {
-    invariant samples.size <= sample_count and @has_played(head, samples.size)
-    invariant every at in 0..samples.size { identical(samples[at], @score().sample(at)) }
+    invariant samples.size == sample_count
+      or (samples.size < sample_count and @has_performed(performance, samples.size))
+    invariant every at in 0..samples.size { identical(samples[at], @score().recorded(at)) }
 
-    samples.append(@next_batch(edit head, samples.size, sample_count))
+    samples.append(@next_batch(edit performance, samples.size, sample_count))
   }
 
   samples
@@ -73,14 +82,16 @@ fn Drum.play_onto(self, take blank: Tape, sample_count: Size, engine: Engine) ->
   claim identical(result.samples, @sound(sample_count))
     and identical(result.first_peak, blank.first_peak)
 
-  var head = engine.head_at_rest(@layout.mask), recording = blank
+  var performance = @begin(engine), recording = blank
   while recording.sample_count < sample_count {
-    invariant recording.sample_count <= sample_count and @has_played(head, recording.sample_count)
+    invariant recording.sample_count == sample_count
+      or (recording.sample_count < sample_count
+        and @has_performed(performance, recording.sample_count))
     invariant every at in 0..recording.sample_count {
-      identical(recording.samples[at], @score().sample(at))
+      identical(recording.samples[at], @score().recorded(at))
     }
 
-    recording.add(@next_batch(edit head, recording.sample_count, sample_count))
+    recording.add(@next_batch(edit performance, recording.sample_count, sample_count))
   }
 
   recording
@@ -97,9 +108,48 @@ pub proof fn tape_has_the_plain_file(drum: Drum, sample_count: Size) {
   }
 }
 
-fn Drum.next_batch(self, edit head: Head, done: Size, sample_count: Size) -> List<F32> {
+fn Drum.begin(self, engine: Engine) -> Performance {
+  claim @has_performed(result, 0)
+
+  Performance { head: engine.head_at_rest(@layout.mask) }
+}
+
+fn Drum.next_batch(
+  self,
+  edit performance: Performance,
+  done: Size,
+  sample_count: Size,
+) -> List<F32> {
   require done < sample_count
-  claim 0 < result.size <= sample_count - done
+  claim result.size == min(samples_per_batch, sample_count - done)
+  claim if @has_performed(old performance, done) {
+    every at in 0..result.size { identical(result[at], @score().recorded(done + at)) }
+  }
+
+  claim if @has_performed(old performance, done) and result.size == samples_per_batch {
+    @has_performed(performance, done + samples_per_batch)
+  }
+
+  count = min(samples_per_batch, sample_count - done)
+  edit head = performance.head else return List.filled(count, F32(0))
+  samples = @play_samples(edit head, done, count)
+
+  // A damped drum has died away once no sample to come could show in the file. It's only worth
+  // looking at the whole skin after a batch that doesn't show.
+  batch_peak = wav.peak_of(samples)
+  performance.peak = max(performance.peak, batch_peak)
+  faintest = max(wav.faintest_beside(performance.peak), least_top_speed)
+  if @tuning.damping > 0.0
+      and F64(batch_peak) < faintest
+      and head.plain_skin().top_speed(@tuning.step()) < faintest {
+    performance.head = none
+  }
+
+  samples
+}
+
+fn Drum.play_samples(self, edit head: Head, done: Size, count: Size) -> List<F32> {
+  claim result.size == count
   claim if (old head).rim_is_still() { head.rim_is_still() }
   claim if @has_played(old head, done) {
     @has_played(head, done + result.size)
@@ -108,7 +158,6 @@ fn Drum.next_batch(self, edit head: Head, done: Size, sample_count: Size) -> Lis
 
   spec (score, is_in_step) = (@score(), @has_played(head, done))
   steps_per_sample = @tuning.steps_per_sample()
-  count = min(steps_per_batch / steps_per_sample, sample_count - done)
   var heard = List.filled(count * steps_per_sample, F32(0))
   @play(edit head, done * steps_per_sample, edit heard)
 
@@ -214,6 +263,15 @@ fn Engine.head_at_rest(self, mask: Mask) -> Head {
 spec fn Head.skin(self) -> Skin {
   match self {
     :vector(sheet) => sheet.skin
+    :plain(skin) => skin
+  }
+}
+
+fn Head.plain_skin(self) -> Skin {
+  claim identical(result, @skin())
+
+  match self {
+    :vector(sheet) => sheet.plain_skin()
     :plain(skin) => skin
   }
 }

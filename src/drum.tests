@@ -29,14 +29,14 @@ test "both engines record the same samples, at one step per sample and at two" {
 
 test "a shorter recording is the start of a longer one" {
   drum = small_drum(usual, :hard)
-  count = each(0, 10, steps_per_batch + 1)
-  expect drum.record(count, :vector) == drum.record(steps_per_batch + 20, :vector)[..count]
+  count = each(0, 10, samples_per_batch + 1)
+  expect drum.record(count, :vector) == drum.record(samples_per_batch + 20, :vector)[..count]
 }
 
 test "a tape has the same sound as a list of samples" {
   drum = small_drum(Tuning { ..usual, tension: 5000.0, damping: 30.0 }, :hard)
-  file = drum.record_on_tape(steps_per_batch + 20, :vector).file()
-  expect file == wav.encode(drum.record(steps_per_batch + 20, :vector))
+  file = drum.record_on_tape(samples_per_batch + 20, :vector).file()
+  expect file == wav.encode(drum.record(samples_per_batch + 20, :vector))
 }
 
 test "a softer mallet sounds duller" {
@@ -104,4 +104,28 @@ test "any skin's first tone fades at 0.9 to 1.5 times the rate asked" (
   var all_modes = Modes.of(mask)
   first = all_modes.next() else panic("the top row is skin")
   expect 0.9 <= fading_of(drum, first) / tuning.damping <= 1.5
+}
+
+type HeavyDamping = F64 where 60.0 <= it <= 100.0
+
+// A neck leads from a room of 6 × 6 cells to a smaller one.
+test "a drum that has died away stops, and has the file that it would have had anyway" (
+  settings: Tuning,
+  damping: HeavyDamping,
+  mallet: Mallet,
+  is_far: Bool,
+) {
+  mask = Mask.of((x, y) => y <= 6 and (x <= 6 or (x <= 10 and y == 3) or 10 < x <= 14))
+  strike = grid.cell_at(3, 4)
+  layout = Layout { mask, strike, pickup: if is_far { grid.cell_at(12, 3) } else { strike } }
+  drum = Drum(layout, Tuning { ..settings, damping }, mallet)
+  var performance = drum.begin(:vector), samples = List<F32>()
+  while performance.head is not none {
+    expect samples.size < sample_rate
+    samples.append(drum.next_batch(edit performance, samples.size, wav.max_samples))
+  }
+
+  samples.append(drum.next_batch(edit performance, samples.size, wav.max_samples))
+  var head = Engine.vector.head_at_rest(mask)
+  expect wav.encode(samples) == wav.encode(drum.play_samples(edit head, 0, samples.size))
 }

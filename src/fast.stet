@@ -112,6 +112,29 @@ pub fn Sheet.push(edit self, cell: Cell, speed: F32, step: Step) {
   }
 }
 
+pub fn Sheet.plain_skin(self) -> Skin {
+  claim identical(result, @skin)
+
+  var plain = Skin.at_rest(@mask)
+  for cell in 0..grid.cell_count {
+    invariant plain.mask == @mask and every other in 0..grid.cell_count {
+      identical(
+        plain.motion_at(other),
+        if other < cell { @skin.motion_at(other) } else { Motion.still() },
+      )
+    }
+
+    if not @mask.is_skin[cell] { continue }
+
+    proof finds_the_cell(self, cell)
+    place = @place_of(cell)
+    plain.pull[cell] = @cells[place + pull_part(@steps_taken)]
+    plain.velocity[cell] = @cells[place + velocity_part]
+  }
+
+  plain
+}
+
 // Takes one step for each item of `heard`, and stores the pickup's velocity after that step there.
 pub fn Sheet.run(edit self, step: Step, pickup: Cell, edit heard: [F32]) {
   claim @mask == old @mask

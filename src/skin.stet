@@ -82,6 +82,28 @@ fn Skin.force_on(self, cell: Cell) -> F32 {
   @pull[cell].mul_add(-4.0, neighbors)
 }
 
+// No cell will ever be faster than this, if the skin is left alone. Steps don't add energy, and at
+// the most load that tuning.stet allows, the velocities' squares add up to 57 times the energy.
+pub fn Skin.top_speed(self, step: Step) -> F64 {
+  friction = F64(step.friction)
+  stiffness = F64(step.coupling) - friction
+
+  // The stiffness times each cell's height half a step ago.
+  stretches = List.filled_by(cell_count, cell => {
+    F64(@pull[cell]) - (friction + stiffness / 2.0) * F64(@velocity[cell])
+  })
+
+  var energy = 0.0
+  for cell in side..cell_count {
+    (across, down) =
+      (stretches[cell] - stretches[cell - 1], stretches[cell] - stretches[cell - side])
+    speed = F64(@velocity[cell])
+    energy += speed * speed + (across * across + down * down) / stiffness
+  }
+
+  (60.0 * energy).sqrt()
+}
+
 // The rest of this file says what becomes of a whole skin, for both engines' claims to use.
 
 pub spec fn Skin.motion_at(self, cell: Cell) -> Motion {

@@ -92,6 +92,7 @@ test "no step adds energy to a full-size skin, whatever its tuning, holes and mo
   }
 
   var had = energy(skin, step)
+  expect skin.top_speed(step).powi(2) >= 59.999 * had
   for _ in 0..4 {
     skin.advance(step)
     has = energy(skin, step)

@@ -71,6 +71,9 @@ pub fn level_of(sample: F32, peak: F32) -> Int {
   scaled.to_int(-peak_level, peak_level) else panic("a stable drum's samples are finite")
 }
 
+// A sample that's smaller than this is written as zero.
+pub fn faintest_beside(peak: F32) -> F64 { F64(peak) / F64(2 * peak_level) }
+
 // The rest of this file says what a sound's file is, for the claims of both of its writers to use.
 
 pub spec fn file_of(samples: [F32]) -> [u8] {

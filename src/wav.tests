@@ -13,6 +13,12 @@ expect levels_in(encode([])) == []
 expect levels_in(encode([0.0, 0.0])) == [0, 0]
 expect levels_in(encode([1e-20, -2e-20])) == [14_602, -29_204]
 
+test "a sample that's just under the faintest is written as zero, and one that's just over isn't" {
+  peak = F32(each(1e-12, 1.0, 300.0))
+  faintest = faintest_beside(peak)
+  expect [0.999, -0.999, 1.001].map(times => level_of(F32(times * faintest), peak)) == [0, 0, 1]
+}
+
 type Sample = F32 where it.is_finite()
 
 test "the loudest sample is 1 dB below full scale, and the rest keep their order" (

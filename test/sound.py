@@ -81,6 +81,16 @@ for shape, options, checksum in [
         with open("out.wav", "rb") as sound:
             assert zlib.crc32(sound.read()) == checksum, (shape, density)
 
+# And these are of files that were written before a drum that had died away was stopped.
+for shape, options, checksum in [
+    ("circle", "--size 0.15 --seconds 10", 0xC8692EF0),
+    ("star", "--damping 100 --seconds 1 --mallet soft", 0xBD79D56C),
+    ("square", "--size 2 --density 5 --tension 100 --damping 100 --seconds 5", 0x3E6E03A8),
+]:
+    play(shape, *options.split())
+    with open("out.wav", "rb") as sound:
+        assert zlib.crc32(sound.read()) == checksum, (shape, options)
+
 # A square's pitches are known exactly. This one takes two steps for each sample.
 square = play("square", "--size", "0.3", "--tension", "3000", "--seconds", "0.25")
 modes = [(1, 1), (1, 2), (2, 2)]
@@ -112,7 +122,7 @@ creeping = ["--size", "2", "--density", "5", "--tension", "100", "--damping", "1
 crept = play("square", *creeping, "--seconds", "4")
 assert peak(crept[8820:]) > 0 and peak(crept[3 * RATE :]) == 0
 
-# The vector code stops stepping this drum when it comes to rest, and the plain code doesn't.
+# Both engines stop stepping this drum when it has died away.
 muffled = ["--damping", "100", "--mallet", "soft", "--seconds", "0.7"]
 assert play("star", *muffled) == play("star", *muffled, "--plain")
 

@@ -1,10 +1,10 @@
-// Says what a drum sounds like, one step at a time, with no engines and no batches.
+// Says what a drum sounds like, one step at a time, with no engines.
 part of drum
 
 // The first samples of a drum's sound.
 pub spec fn Drum.sound(self, sample_count: Int) -> [F32] {
   score = @score()
-  range_list(0, sample_count).map(at => score.sample(at))
+  range_list(0, sample_count).map(at => score.recorded(at))
 }
 
 // All that a sound depends on.
@@ -14,6 +14,7 @@ spec data Score {
   steps_per_sample: Int,
   contact_steps: Int,
   patch: List<(Cell, F64)>,
+  is_damped: Bool,
 }
 
 spec fn Drum.score(self) -> Score {
@@ -23,6 +24,7 @@ spec fn Drum.score(self) -> Score {
     steps_per_sample: @tuning.steps_per_sample(),
     contact_steps: @contact_steps(),
     patch: @patch(),
+    is_damped: @tuning.damping > 0.0,
   }
 }
 
@@ -49,6 +51,29 @@ spec fn Score.heard_in_sample(self, at: Int) -> [F32] {
 
 spec fn Score.sample(self, at: Int) -> F32 { @heard_in_sample(at).sum() / F32(@steps_per_sample) }
 
+spec fn Score.recorded(self, at: Int) -> F32 {
+  if @has_died_after(at / samples_per_batch) { 0.0 } else { @sample(at) }
+}
+
+spec fn Score.batch(self, index: Int) -> [F32] {
+  range_list(0, samples_per_batch).map(at => @sample(index * samples_per_batch + at))
+}
+
+spec fn Score.peak_after(self, batches: Int) -> F32 {
+  if batches <= 0 { return 0.0 }
+  max(@peak_after(batches - 1), wav.loudest(0.0, @batch(batches - 1)))
+}
+
+spec fn Score.has_died_after(self, batches: Int) -> Bool {
+  if batches <= 0 { return false }
+
+  faintest = max(wav.faintest_beside(@peak_after(batches)), least_top_speed)
+  @has_died_after(batches - 1)
+    or (@is_damped
+      and F64(wav.loudest(0.0, @batch(batches - 1))) < faintest
+      and @skin_after(batches * samples_per_batch * @steps_per_sample).top_speed(@step) < faintest)
+}
+
 // Whether a skin and what was heard are right for a run that began after so many steps.
 spec fn Score.has_run(self, skin: Skin, heard: [F32], steps_taken: Int) -> Bool {
   identical(skin, @skin_after(steps_taken + heard.size))
@@ -59,6 +84,16 @@ spec fn Drum.has_played(self, head: Head, sample_count: Int) -> Bool {
   score = @score()
   head.rim_is_still()
     and identical(head.skin(), score.skin_after(sample_count * score.steps_per_sample))
+}
+
+spec fn Drum.has_performed(self, performance: Performance, sample_count: Int) -> Bool {
+  (score, batches) = (@score(), sample_count / samples_per_batch)
+  sample_count % samples_per_batch == 0 and match performance.head {
+    some(head) => not score.has_died_after(batches)
+      and @has_played(head, sample_count)
+      and identical(performance.peak, score.peak_after(batches))
+    none => score.has_died_after(batches)
+  }
 }
 
 proof fn rings_freely(score: Score, start: Int, most: Int) {
