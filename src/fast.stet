@@ -28,7 +28,7 @@ pub type Sheet {
   tiling: Tiling,
   charts: List<Chart>,  // One for each tile.
   cells: List<F32>,
-  steps_taken: Size = 0,               // Not counting any that were skipped.
+  steps_taken: Size = 0,
   pub readonly skin: ProofOnly<Skin>,  // The plain skin that has had the same pushes and steps.
 }
   claim @skin.mask == @mask and @skin.rim_is_still()
@@ -142,77 +142,6 @@ pub fn Sheet.run(edit self, step: Step, pickup: Cell, edit heard: [F32]) {
   claim identical(@skin, (old @skin).stepped(step, heard.size))
   claim (old @skin).sounds_like(heard, step, pickup)
 
-  if heard.is_empty() or not @is_at_rest() { return @advance(step, pickup, edit heard) }
-
-  // If a step changes nothing, nor will the next. A damped drum gets there once its cells are all
-  // slower than `least_speed`.
-  spec start = @skin
-  @advance(step, pickup, edit heard[..1])
-  if @is_at_rest() and @has_equal_pulls() {
-    proof {
-      step_changed_nothing(self, start, step)
-      skin.stays_as_it_is(start, step, heard.size)
-    }
-
-    heard[1..].fill(0.0)
-  } else {
-    proof skin.steps_add_up(start, step, 1, heard.size - 1)
-    @advance(step, pickup, edit heard[1..])
-  }
-}
-
-fn Sheet.is_at_rest(self) -> Bool {
-  claim if result {
-    every cell in 0..grid.cell_count { identical(@skin.velocity[cell], F32(0)) }
-  }
-
-  for y in @tiling.skin.top..@tiling.skin.bottom {
-    invariant every row in @tiling.skin.top..y {
-      every x in 0..side {
-        identical(value_in(@cells, row_start(@tiling, row) + x + velocity_part), F32(0))
-      }
-    }
-
-    velocities = @cells[chart.place_of(@tiling, 0, y) + velocity_part..][..side]
-    if not have_same_bits(velocities, [F32(0); side]) { return false }
-  }
-
-  prove every cell in 0..grid.cell_count { identical(@skin.velocity[cell], F32(0)) } by {
-    finds_the_cell(self, cell)
-  }
-
-  true
-}
-
-// Whether each cell's last two pulls are the same.
-fn Sheet.has_equal_pulls(self) -> Bool {
-  claim if result { @has_equal_pulls_above(@tiling.skin.bottom) }
-
-  for y in @tiling.skin.top..@tiling.skin.bottom {
-    row = @cells[chart.place_of(@tiling, 0, y)..]
-    if not have_same_bits(row[..side], row[side..][..side]) { return false }
-  }
-
-  true
-}
-
-// A drum that has stopped spends much of its time here, so this has no early exit, and is
-// vectorized.
-simd fn have_same_bits(a: [F32], b: [F32]) -> Bool {
-  require a.size == side, b.size == side
-  claim result == every x in 0..side { identical(a[x], b[x]) }
-
-  var differences = u32(0)
-  for x in 0..side { differences |= a[x].bits() ^ b[x].bits() }
-  differences == 0
-}
-
-fn Sheet.advance(edit self, step: Step, pickup: Cell, edit heard: [F32]) {
-  claim @mask == old @mask
-  claim identical(@skin, (old @skin).stepped(step, heard.size))
-  claim (old @skin).sounds_like(heard, step, pickup)
-  claim if heard.size == 1 { @has_the_pulls_of(old @skin) }
-
   job = Job {
     step,
     steps_taken: @steps_taken,
@@ -242,13 +171,6 @@ fn Sheet.advance(edit self, step: Step, pickup: Cell, edit heard: [F32]) {
 
   prove every time in 0..heard.size {
     identical(heard[time], course.start.stepped(step, time + 1).velocity[pickup])
-  }
-
-  prove if heard.size == 1 { @has_the_pulls_of(course.start) } by {
-    prove every cell in 0..grid.cell_count { @has_the_pull_of(course.start, cell) } by {
-      (x, y) = @placement.position_of(cell)
-      motion_of_cell(course, 0, x, y, cell)
-    }
   }
 }
 

@@ -103,11 +103,11 @@ test "so does a skin that's at rest, whether or not it's bent enough to start mo
   expect_same_as_plain(skin, usual_step, grid.cell_at(9, 9), each(0, 1, 2, 5))
 }
 
-test "a skin that has stopped takes no more steps until it's pushed" {
+test "a skin that's at rest is silent until it's pushed" {
   (cell, mask) = (grid.cell_at(9, 9), Mask.of((x, y) => x < 20 and y < 20))
   var sheet = Sheet.at_rest(mask), heard = List.filled(10, F32.nan())
   sheet.run(usual_step, cell, edit heard)
-  expect sheet.steps_taken == 1 and heard.all(velocity => velocity == 0.0)
+  expect heard.all(velocity => velocity == 0.0)
 
   var skin = Skin.at_rest(mask), plain_heard = copy heard
   sheet.push(cell, 1.0, usual_step)
@@ -144,5 +144,5 @@ test "the check of a plan refuses skin that's outside its rows, or at the end of
 
 test "a plan has room for any skin, even if it's empty or in scattered pieces" (cells: List<Cell>) {
   mask = Mask.of((x, y) => cells.has(grid.cell_at(x, y)))
-  expect Sheet.at_rest(mask).is_at_rest()
+  expect Sheet.at_rest(mask).plain_skin() == Skin.at_rest(mask)
 }

@@ -159,15 +159,3 @@ pub spec fn Skin.sounds_like(self, heard: [F32], step: Step, pickup: Cell) -> Bo
     identical(heard[time], @stepped(step, time + 1).velocity[pickup])
   }
 }
-
-pub proof fn steps_add_up(skin: Skin, step: Step, first: Int, more: Int) {
-  require first >= 0
-  claim every count in 0..=more {
-    identical(skin.stepped(step, first).stepped(step, count), skin.stepped(step, first + count))
-  }
-}
-
-pub proof fn stays_as_it_is(skin: Skin, step: Step, most: Int) {
-  require identical(skin.next(step), skin)
-  claim every count in 0..=most { identical(skin.stepped(step, count), skin) }
-}
