@@ -122,6 +122,13 @@ creeping = ["--size", "2", "--density", "5", "--tension", "100", "--damping", "1
 crept = play("square", *creeping, "--seconds", "4")
 assert peak(crept[8820:]) > 0 and peak(crept[3 * RATE :]) == 0
 
+# The wave takes half a second to reach this pickup, and until then there's nothing to hear.
+distant = "--size 2 --tension 100 --density 5 --strike 10,10 --pickup 90,90".split()
+for seconds, loudest in [("0.25", 0), ("0.4", 0), ("1", 29204)]:
+    for engine in [[], ["--plain"]]:
+        heard = play("square", *distant, "--seconds", seconds, *engine)
+        assert len(heard) == RATE * float(seconds) and peak(heard) == loudest, (seconds, engine)
+
 # Both engines stop stepping this drum when it has died away.
 muffled = ["--damping", "100", "--mallet", "soft", "--seconds", "0.7"]
 assert play("star", *muffled) == play("star", *muffled, "--plain")
