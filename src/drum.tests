@@ -129,3 +129,28 @@ test "a drum that has died away stops, and has the file that it would have had a
   var head = Engine.vector.head_at_rest(mask)
   expect wav.encode(samples) == wav.encode(drum.play_samples(edit head, 0, samples.size))
 }
+
+type Spot = Int where 1 <= it <= 30
+
+test "a recording is silent if it ends a cell before the wave could come, and not a cell after" (
+  tuning: Tuning,
+  mallet: Mallet,
+  strike: (Spot, Spot),
+  pickup: (Spot, Spot),
+) {
+  layout = Layout {
+    mask: Mask.of((x, y) => x <= 30 and y <= 30),
+    strike: grid.cell_at(strike.0, strike.1),
+    pickup: grid.cell_at(pickup.0, pickup.1),
+  }
+
+  drum = Drum(layout, tuning, mallet)
+  cell_width = tuning.size / 127.0
+  meters = F64(pickup.0 - strike.0).hypot(F64(pickup.1 - strike.1)) * cell_width - mallet.radius
+  samples_per_meter = 44_100.0 / (tuning.tension / tuning.density).sqrt()
+  early = ((meters - cell_width) * samples_per_meter).floor().to_int_clamped(0, 44_100)
+  late = ((meters + cell_width) * samples_per_meter).ceil().to_int_clamped(1, 44_100)
+  expect drum.record(early, each(Engine.all)) == List.filled(early, F32(0))
+  expect drum.record_on_tape(early, :vector).file() == wav.encode(List.filled(early, F32(0)))
+  expect peak(drum.record(late, :vector)) > 0.0
+}
