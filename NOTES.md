@@ -23,8 +23,11 @@
 9. With `--note`, the first tone is within a cent of my note, and the sound has exactly the bytes that
    `--tension` gives with the printed number.
 10. Every list, every undamped sound and every sound of a built-in shape's largest area keeps its
-    bytes and its speed. Without `--density`, or with 0.26, those are the ones from before that option.
+    bytes and its speed, unless rule 12 silences it. Without `--density`, or with 0.26, those are the
+    ones from before that option.
 11. Doubling both the density and the tension changes neither the sound nor its tones.
+12. Every sample is zero if the recording ends before a wave could go in a straight line from the
+    mallet's edge to the pickup, give or take a cell.
 
 ## Other rules
 - The rim runs through the middle of each mark. Blank margins don't count toward the drawing's size.

@@ -92,8 +92,11 @@ more, at the few tensions where it takes one more step to a sample.
 
 - Tones above 22,050 Hz aren't filtered out, and some come through at a false, lower pitch. The
   tightest strip of 100 × 5 mm, at the default density, rings near 11 kHz, about 50 dB below the strike.
-- A recording that hears nothing still succeeds. If it ends before the wave reaches the pickup, or the
-  wave dies on the way, the file is silent.
+- A recording that hears nothing still succeeds. The file is silent if the wave dies on the way, or if
+  the recording ends before a wave could go in a straight line from the mallet's edge to the pickup, at
+  √(tension / density) meters a second. Where the wave has to go round a corner, it comes later than
+  that. A recording that ends in between may finish with a full-scale burst, which is a faint trace that
+  runs ahead of the wave, scaled up as the loudest thing in the file.
 - Where standard output goes isn't checked, so the shell's `>> drawing` adds to your drawing, and
   `> drawing` empties it.
 - `-o` is checked at the start, and again once the sound has been written beside it. A file that's put
@@ -174,6 +177,8 @@ Only tested:
   reaches exact silence. An undamped drum keeps ringing.
 - Stopping a drum that has died away changes no byte of its file, for generated settings. For drawn
   skins and settings, a minute more of silence then takes next to no time.
+- A recording is silent if it ends a cell before the wave could reach the pickup in a straight line. On
+  an open skin, one that ends a cell after that is heard.
 - The built program writes the same file as with `--plain`, on one to four cores, and for a drum that
   fades and then outdoes its peak. `--seconds` gives the right number of samples.
 - The skin covers the blanks of the room that's struck in the drawing, and no other characters. There's a

@@ -45,11 +45,11 @@ pub fn Drum.record(self, sample_count: Size, engine: Engine) -> List<F32> {
   claim result.size == sample_count
   claim identical(result, @sound(sample_count))
 
-  var performance = @begin(engine), samples = List<F32>()
+  var performance = @begin(engine, sample_count), samples = List<F32>()
   while samples.size < sample_count {
     invariant samples.size == sample_count
-      or (samples.size < sample_count and @has_performed(performance, samples.size))
-    invariant every at in 0..samples.size { identical(samples[at], @score().recorded(at)) }
+      or (samples.size < sample_count and @has_performed(performance, samples.size, sample_count))
+    invariant every at in 0..samples.size { identical(samples[at], @recorded(at, sample_count)) }
 
     samples.append(@next_batch(edit performance, samples.size, sample_count))
   }
@@ -82,13 +82,13 @@ fn Drum.play_onto(self, take blank: Tape, sample_count: Size, engine: Engine) ->
   claim identical(result.samples, @sound(sample_count))
     and identical(result.first_peak, blank.first_peak)
 
-  var performance = @begin(engine), recording = blank
+  var performance = @begin(engine, sample_count), recording = blank
   while recording.sample_count < sample_count {
     invariant recording.sample_count == sample_count
       or (recording.sample_count < sample_count
-        and @has_performed(performance, recording.sample_count))
+        and @has_performed(performance, recording.sample_count, sample_count))
     invariant every at in 0..recording.sample_count {
-      identical(recording.samples[at], @score().recorded(at))
+      identical(recording.samples[at], @recorded(at, sample_count))
     }
 
     recording.add(@next_batch(edit performance, recording.sample_count, sample_count))
@@ -108,10 +108,19 @@ pub proof fn tape_has_the_plain_file(drum: Drum, sample_count: Size) {
   }
 }
 
-fn Drum.begin(self, engine: Engine) -> Performance {
-  claim @has_performed(result, 0)
+fn Drum.begin(self, engine: Engine, sample_count: Size) -> Performance {
+  claim @has_performed(result, 0, sample_count)
 
+  if @ends_before_the_wave(sample_count) { return Performance { head: none } }
   Performance { head: engine.head_at_rest(@layout.mask) }
+}
+
+// Whether a recording is over before a wave could go straight from the mallet's edge to the pickup.
+// On a grid, a faint trace runs ahead of the wave, and alone in a file it would be at full scale.
+fn Drum.ends_before_the_wave(self, sample_count: Size) -> Bool {
+  apart = grid.distance(@layout.strike, @layout.pickup) * @tuning.size / F64(grid.side - 1)
+  speed = (@tuning.tension / @tuning.density).sqrt()
+  speed * F64(sample_count) / F64(sample_rate) < apart - @mallet.radius
 }
 
 fn Drum.next_batch(
@@ -122,12 +131,13 @@ fn Drum.next_batch(
 ) -> List<F32> {
   require done < sample_count
   claim result.size == min(samples_per_batch, sample_count - done)
-  claim if @has_performed(old performance, done) {
-    every at in 0..result.size { identical(result[at], @score().recorded(done + at)) }
+  claim if @has_performed(old performance, done, sample_count) {
+    every at in 0..result.size { identical(result[at], @recorded(done + at, sample_count)) }
   }
 
-  claim if @has_performed(old performance, done) and result.size == samples_per_batch {
-    @has_performed(performance, done + samples_per_batch)
+  claim if @has_performed(old performance, done, sample_count)
+      and result.size == samples_per_batch {
+    @has_performed(performance, done + samples_per_batch, sample_count)
   }
 
   count = min(samples_per_batch, sample_count - done)
@@ -235,9 +245,7 @@ fn Drum.patch(self) -> List<(Cell, F64)> {
   radius = @mallet.radius / @tuning.size * F64(grid.side - 1)
   var patch = List<(Cell, F64)>()
   for cell in 0..grid.cell_count {
-    across = F64(grid.column_of(cell) - grid.column_of(@layout.strike))
-    down = F64(grid.row_of(cell) - grid.row_of(@layout.strike))
-    distance = (across * across + down * down).sqrt()
+    distance = grid.distance(@layout.strike, cell)
     if distance < radius { patch.push((cell, bump(distance / radius))) }
   }
 

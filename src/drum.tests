@@ -119,7 +119,7 @@ test "a drum that has died away stops, and has the file that it would have had a
   strike = grid.cell_at(3, 4)
   layout = Layout { mask, strike, pickup: if is_far { grid.cell_at(12, 3) } else { strike } }
   drum = Drum(layout, Tuning { ..settings, damping }, mallet)
-  var performance = drum.begin(:vector), samples = List<F32>()
+  var performance = drum.begin(:vector, wav.max_samples), samples = List<F32>()
   while performance.head is not none {
     expect samples.size < sample_rate
     samples.append(drum.next_batch(edit performance, samples.size, wav.max_samples))

@@ -13,6 +13,12 @@ pub fn cell_at(x: Coordinate, y: Coordinate) -> Cell { y * side + x }
 pub fn column_of(cell: Cell) -> Coordinate { cell % side }
 pub fn row_of(cell: Cell) -> Coordinate { cell / side }
 
+// The length of a straight line between two cells' middles, in cells.
+pub fn distance(from: Cell, to: Cell) -> F64 {
+  (across, down) = (F64(column_of(to) - column_of(from)), F64(row_of(to) - row_of(from)))
+  (across * across + down * down).sqrt()
+}
+
 pub fn is_on_border(cell: Cell) -> Bool {
   column_of(cell) == 0
     or column_of(cell) == side - 1

@@ -1,10 +1,17 @@
 // Says what a drum sounds like, one step at a time, with no engines.
 part of drum
 
-// The first samples of a drum's sound.
-pub spec fn Drum.sound(self, sample_count: Int) -> [F32] {
-  score = @score()
-  range_list(0, sample_count).map(at => score.recorded(at))
+// A recording of a drum's sound.
+pub spec fn Drum.sound(self, sample_count: Size) -> [F32] {
+  range_list(0, sample_count).map(at => @recorded(at, sample_count))
+}
+
+spec fn Drum.recorded(self, at: Int, sample_count: Size) -> F32 {
+  if @is_silent_after(at / samples_per_batch, sample_count) { 0.0 } else { @score().sample(at) }
+}
+
+spec fn Drum.is_silent_after(self, batches: Int, sample_count: Size) -> Bool {
+  @ends_before_the_wave(sample_count) or @score().has_died_after(batches)
 }
 
 // All that a sound depends on.
@@ -51,10 +58,6 @@ spec fn Score.heard_in_sample(self, at: Int) -> [F32] {
 
 spec fn Score.sample(self, at: Int) -> F32 { @heard_in_sample(at).sum() / F32(@steps_per_sample) }
 
-spec fn Score.recorded(self, at: Int) -> F32 {
-  if @has_died_after(at / samples_per_batch) { 0.0 } else { @sample(at) }
-}
-
 spec fn Score.batch(self, index: Int) -> [F32] {
   range_list(0, samples_per_batch).map(at => @sample(index * samples_per_batch + at))
 }
@@ -86,13 +89,13 @@ spec fn Drum.has_played(self, head: Head, sample_count: Int) -> Bool {
     and identical(head.skin(), score.skin_after(sample_count * score.steps_per_sample))
 }
 
-spec fn Drum.has_performed(self, performance: Performance, sample_count: Int) -> Bool {
-  (score, batches) = (@score(), sample_count / samples_per_batch)
-  sample_count % samples_per_batch == 0 and match performance.head {
-    some(head) => not score.has_died_after(batches)
-      and @has_played(head, sample_count)
-      and identical(performance.peak, score.peak_after(batches))
-    none => score.has_died_after(batches)
+spec fn Drum.has_performed(self, performance: Performance, done: Int, sample_count: Size) -> Bool {
+  batches = done / samples_per_batch
+  done % samples_per_batch == 0 and match performance.head {
+    some(head) => not @is_silent_after(batches, sample_count)
+      and @has_played(head, done)
+      and identical(performance.peak, @score().peak_after(batches))
+    none => @is_silent_after(batches, sample_count)
   }
 }
 
