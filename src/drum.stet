@@ -8,7 +8,7 @@ import ./layout { Layout }
 import ./modes { Mode }
 import ./skin { Skin }
 import ./tape { Tape }
-import ./tuning { Step, Tuning, sample_rate }
+import ./tuning { Step, StepsPerSample, Tuning, sample_rate }
 import ./wav
 
 // A mallet presses on a round patch, with a force that swells and dies away. A softer one is wider

@@ -7,6 +7,8 @@ pub spec fn Drum.sound(self, sample_count: Size) -> [F32] {
 }
 
 spec fn Drum.recorded(self, at: Int, sample_count: Size) -> F32 {
+  opaque
+
   if @is_silent_after(at / samples_per_batch, sample_count) { 0.0 } else { @score().sample(at) }
 }
 
@@ -18,7 +20,7 @@ spec fn Drum.is_silent_after(self, batches: Int, sample_count: Size) -> Bool {
 spec data Score {
   layout: Layout,
   step: Step,
-  steps_per_sample: Int,
+  steps_per_sample: StepsPerSample,
   contact_steps: Int,
   patch: List<(Cell, F64)>,
   is_damped: Bool,
