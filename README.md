@@ -173,6 +173,7 @@ Only tested:
 - No step adds energy to a full-size skin, beyond rounding, for generated settings, holes and
   motions. The built program stays stable on the tightest skin for each number of steps to a sample.
 - The first tone of generated skins, broad and narrow, fades at 0.9 to 1.5 times the rate asked.
+  A narrow skin's second tone fades faster.
 - A damped drum fades. At the least damping a square does so at the right rate, and at the most it
   reaches exact silence. An undamped drum keeps ringing.
 - Stopping a drum that has died away changes no byte of its file, for generated settings. For drawn

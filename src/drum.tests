@@ -154,3 +154,10 @@ test "a recording is silent if it ends a cell before the wave could come, and no
   expect drum.record_on_tape(early, :vector).file() == wav.encode(List.filled(early, F32(0)))
   expect peak(drum.record(late, :vector)) > 0.0
 }
+
+test "a narrow skin's overtones still die sooner than its first tone" {
+  drum = small_drum(Tuning { ..usual, damping: each(0.1, 3.0, 100.0) }, :hard)
+  var all_modes = Modes.of(drum.layout.mask)
+  (some(first), some(second)) = (all_modes.next(), all_modes.next()) else panic("it has many cells")
+  expect fading_of(drum, second) > 1.2 * fading_of(drum, first)
+}
