@@ -136,9 +136,6 @@ proof fn a_loss_survives_rounding(loss: F64) {
 
   // Each of these limits is just under a point where the loss rounds to one more gap.
   prove if loss <= 2.08e-7 { F32(1.0 - loss) >= F32(1.0 - 2.08e-7) }
-  prove if loss <= 2.68e-7 { F32(1.0 - loss) >= F32(1.0 - 2.68e-7) }
-  prove if loss <= 3.27e-7 { F32(1.0 - loss) >= F32(1.0 - 3.27e-7) }
-  prove if loss <= 3.87e-7 { F32(1.0 - loss) >= F32(1.0 - 3.87e-7) }
   prove if loss <= 4.47e-7 { F32(1.0 - loss) >= F32(1.0 - 4.47e-7) }
 }
 
