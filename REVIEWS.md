@@ -1,5 +1,8 @@
 # Reviews
 
+The three bugs below have been fixed. So have the gaps about `-o`, a caption and a broken outer rim, and
+the owner has settled the others as built.
+
 ## 2027-01-07, at 1a59fe0
 
 The commands below use these drawings:

@@ -133,6 +133,15 @@ expect_table(ELL, film, "1200.0", """
     5  758.50  1.966  F#5  +43  -8
 """)
 
+expect_table(ELL, "--strike 30,60 --count 2", "2000.0", """
+    1  174.70  1.000  F3  +1   0
+    2  225.63  1.292  A3  +44  -14
+""")
+
+STRIP = "#" * 41 + "\n#" + " " * 39 + "#\n" + "#" * 41
+narrow = run("play", STRIP, "-o strip.wav --size 2 --density 1 --note A2")
+assert (narrow.returncode, narrow.stdout, narrow.stderr) == (0, b"", b"tension 2017.2 N/m\n"), narrow
+
 thin = run("play", SQUARE, "-o thin.wav --density 0.1 --note A4 --seconds 0.5")
 assert (thin.returncode, thin.stdout, thin.stderr) == (0, b"", b"tension 9680.1 N/m\n"), thin
 same = output_of("play", SQUARE, "-o - --density 0.1 --tension 9680.1 --seconds 0.5")
