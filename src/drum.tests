@@ -69,19 +69,23 @@ test "an undamped drum keeps ringing" {
 // Sets a skin swinging in one mode, and returns how many times a second that falls by 1/e.
 fn fading_of(drum: Drum, mode: Mode) -> F64 {
   step = drum.tuning.step()
-  var head = Engine.vector.head_at_rest(drum.layout.mask), heard = List.filled(4001, F32(0))
+  var head = Engine.vector.head_at_rest(drum.layout.mask)
   for cell, height in mode.shape { head.push(cell, F32(height), step) }
-  crest = mode.shape.find_max_by(height => height.abs()) else panic("the grid has cells")
-  head.run(step, crest, edit heard)
 
   // In a fading sine, x(t)² - x(t - lag) x(t + lag) goes as the energy does. It's clearest if the
   // lag is about a quarter of a swing.
   turn = (F64(step.coupling - step.friction) * mode.curvature).sqrt()
   lag = (1.5 / turn).to_int_clamped(1, 1000)
-  [early, late] = [1000, 3000].map(at => {
-    F64(heard[at]).powi(2) - F64(heard[at - lag]) * F64(heard[at + lag])
-  }) else panic("there are two")
+  var x = List<F64>()
+  for steps in [1, lag, lag, 2000 - 2 * lag, lag, lag] {
+    var heard = List.filled(steps, F32(0))
+    head.run(step, drum.layout.pickup, edit heard)
 
+    // Rounding stirs the other modes, so any one cell would be too noisy to show the least damping.
+    x.push(math.dot(mode.shape, head.plain_skin().velocity.map(velocity => F64(velocity))))
+  }
+
+  (early, late) = (x[1] * x[1] - x[0] * x[2], x[4] * x[4] - x[3] * x[5])
   (early / late).ln() / 2.0 / 2000.0 * F64(sample_rate * drum.tuning.steps_per_sample())
 }
 
@@ -153,6 +157,17 @@ test "a recording is silent if it ends a cell before the wave could come, and no
   expect drum.record(early, each(Engine.all)) == List.filled(early, F32(0))
   expect drum.record_on_tape(early, :vector).file() == wav.encode(List.filled(early, F32(0)))
   expect peak(drum.record(late, :vector)) > 0.0
+}
+
+test "a first tone fades as asked where a step loses so little that rounding could matter" {
+  mask = Mask.of((x, y) => x <= 39 and y <= 25)
+  corner = grid.cell_at(1, 1)
+  (tension, damping) = (each(8000.0, 20_000.0), each(0.1, 0.124, 0.129))
+  tuning = Tuning { size: 0.1, density: 0.05, tension, damping }
+  drum = Drum(Layout { mask, strike: corner, pickup: corner }, tuning, :hard)
+  var all_modes = Modes.of(mask)
+  first = all_modes.next() else panic("it has cells")
+  expect 0.9 <= fading_of(drum, first) / damping <= 1.5
 }
 
 test "a narrow skin's overtones still die sooner than its first tone" {
