@@ -125,7 +125,8 @@ it's written.
 counting how many lie below each guess, which src/laplacian.stet can tell. A mode's pitch and level
 then follow from the step and the mallet. Eight tones of a built-in shape take 0.2 to 1 s on one core,
 forty take up to 5 s, and `--note` adds up to 0.2 s. Short ripples are damped more than long ones, so
-`play` also finds the first mode of a narrow skin, to keep that from dying too soon.
+`play` also finds the first mode of a narrow skin, to keep that from dying too soon. That too adds up to
+0.2 s.
 
 On four cores of a Xeon with AVX-512, two seconds of sound take about 0.1 s, or 2.2 s with `--plain`,
 and the smallest, tightest drum takes 1.3 s, or about 3 s with the lightest skin. Fifteen seconds take
@@ -141,8 +142,9 @@ Proved:
 - **The rim and everything outside it never move,** in the vector code or the plain code, under the
   mallet or in any step, for any shape of skin.
 - **The vector code gives the plain code's samples, bit for bit,** for every shape, setting and
-  length. That covers the tiles, the turning and sliding, and stopping at the same moment. It takes for granted
-  that the compiler's threads and vector instructions do what the source says.
+  length. That covers the tiles, the turning and sliding, and stopping at the same moment. It takes for
+  granted that the compiler's threads and vector instructions do what the source says. That it's only
+  silence that both leave out is only tested.
 - **The sound is written the same way with and without `--plain`,** wherever its loudest sample
   comes: a 44-byte WAV header, and then two bytes for each sample that was asked for. The proof starts
   from the number of samples, and stops where the bytes are handed over to be saved.

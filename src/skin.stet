@@ -83,7 +83,7 @@ fn Skin.force_on(self, cell: Cell) -> F32 {
 }
 
 // No cell will ever be faster than this, if the skin is left alone. Steps don't add energy, and at
-// the most load that tuning.stet allows, the velocities' squares add up to 57 times the energy.
+// the most load that tuning.stet allows, the velocities' squares add up to at most 57 times it.
 pub fn Skin.top_speed(self, step: Step) -> F64 {
   friction = F64(step.friction)
   stiffness = F64(step.coupling) - friction
