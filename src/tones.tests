@@ -29,7 +29,12 @@ test "all of a skin's tones add up to its sound" (
   // Each mode's velocity has a crest when the mallet is halfway through its push.
   contact = mallet.contact.micros() * sample_rate / 1_000_000
   steps = F64(tuning.steps_per_sample())
-  samples = drum.record(contact + 100, :vector)
+
+  // A recording is silent unless it lasts until the wave has come, which is from under 6 cells
+  // away.
+  crossing = 6.0 * size / 127.0 / (tension / density).sqrt() * F64(sample_rate)
+  recording = drum.record(contact + 100 + crossing.to_int_clamped(0, sample_rate), :vector)
+  samples = recording[..contact + 100]
 
   // The samples' rounding goes by their size, and by the mallet's force, which is 1.
   margin = 1e-4 * F64(wav.peak_of(samples)) + 2e-5
