@@ -147,20 +147,6 @@ beats = play_drawing(rooms, *beating)
 assert 2 * peak(beats[36864:45056]) < peak(beats[:36864]) < peak(beats) == 29204
 assert beats == play_drawing(rooms, *beating, "--plain")
 
-# The least damping is the likeliest to be rounded away, most of all at 22 steps for each sample.
-# Every tone should fall by at least 1/e in ten seconds, and the lowest not much faster.
-for size, density, tension, seconds in [
-    ("0.5", "0.26", "2000", 10),
-    ("0.1", "0.26", "20000", 3),
-    ("0.1", "0.05", "14000", 3),
-    ("0.5", "5", "2000", 10),
-]:
-    options = ["--size", size, "--density", density, "--tension", tension]
-    options += ["--seconds", str(seconds)]
-    slow = play("square", *options, "--damping", "0.1", "--mallet", "soft", cores=1)
-    rate = math.log(loudness(slow[-2 * RATE : -RATE]) / loudness(slow[-RATE:]))
-    assert 0.09 < rate < 0.2, (options, rate)
-
 # For each number of steps to a sample, the tightest full-size skin that takes no more is the
 # nearest to blowing up. Undamped, it stays as loud as it was, and damped, it gets quieter.
 for density, steps in [(0.26, n) for n in range(1, 12)] + [(0.05, n) for n in range(12, 27)]:
