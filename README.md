@@ -90,6 +90,12 @@ more, at the few tensions where it takes one more step to a sample.
 
 ## Limits
 
+- A narrow skin's pitch is rough, because it's only a few cells across. A 10 to 1 strip is 43 cents flat,
+  and a 20 to 1 strip is 83 cents sharp. `tones` and `--note` are true to the sound, so they're as far out.
+- Turning a drawing can move its pitch. The kidney's first tone moves by 11 cents if it's upside down.
+- A lone mark inside the outline pins the skin at that point, and there's no warning.
+- `--note` tunes the first tone, even if the strike doesn't stir it. What you hear is then a higher tone,
+  and `tones` shows `-` for the level of the first.
 - Tones above 22,050 Hz aren't filtered out, and some come through at a false, lower pitch. The
   tightest strip of 100 × 5 mm, at the default density, rings near 11 kHz, about 50 dB below the strike.
 - A recording that hears nothing still succeeds. The file is silent if the wave dies on the way, or if
