@@ -65,14 +65,26 @@ test "settings out of range are refused" with scenarios {
   with_tool(() => expect_refusal("play strip -o out.wav {option}", 2, message))
 }
 
+test "a wrong option is reported ahead of giving both a note and a tension" with scenarios {
+  command = each("play strip -o out.wav", "tones strip")
+  (option, message) = each(("--size 0", "from 0.1 to 2"), ("--mallet brick", "has to be one of"))
+  with_tool(() => expect_refusal("{command} --note A2 --tension 2000 {option}", 2, message))
+}
+
+const two_rooms = "┌───┬───────┐\r\n│   │       │\r\n│   │       │\r\n└───┴───────┘\r\n"
+
 test "a drawing that makes no drum is refused" with scenarios {
   with_tool(() => {
     write_file("open", "+-- --+\n|     |\n+-----+\n")
     write_file("binary", [u8(0xff), 0xfe])
     write_file("tab", "\t#")
+    write_file("inner_tab", "#####\n#\t#\n#####\n")
+    write_file("rooms", two_rooms)
     expect_refusal("play open -o out.wav", 1, "drum: the outline encloses nothing")
     expect_refusal("play binary -o out.wav", 1, "drum: the drawing isn't UTF-8 text\n")
     expect_refusal("play tab -o out.wav", 1, "drum: line 1 has a tab")
+    expect_refusal("play inner_tab -o out.wav", 1, "drum: line 2 has a tab")
+    expect_refusal("play rooms -o out.wav --strike 12,40 --pickup 70,50", 1, "the pickup isn't on")
     expect_refusal(
       "play strip -o out.wav --strike 0,50",
       1,
@@ -86,6 +98,15 @@ test "the drawing is never overwritten" with scenarios {
   with_tool(() => {
     expect_refusal("play strip -o {each("strip", "./strip")}", 2, "would overwrite the drawing")
     expect read_file("strip") == strip
+  })
+}
+
+test "a drawing isn't overwritten even if it's empty or a sound" with scenarios {
+  contents = each(List<u8>(), wav.encode([1.0]))
+  with_tool(() => {
+    write_file("odd", contents)
+    expect_refusal("play odd -o odd", 2, "would overwrite the drawing")
+    expect read_file_bytes("odd") == contents
   })
 }
 
@@ -156,6 +177,13 @@ test "a shape that's printed can be played" with scenarios {
     expect star.exit_code == 0 and star.stdout.ends_with("#\n")
     expect run_command("play - -o out.wav --seconds 0.001 --plain", input: star.stdout)
       == CommandResult {}
+  })
+}
+
+test "the square is printed as 73 characters by 37" with scenarios {
+  (wall, row) = ("#".repeat(73) + "\n", "#{" ".repeat(71)}#\n")
+  with_tool(() => {
+    expect run_command("shape square") == CommandResult { stdout: wall + row.repeat(35) + wall }
   })
 }
 
@@ -261,6 +289,46 @@ test "a density out of range is refused, with the range and the unit" with scena
   density = each("260", "5.001", "0.049", "0", "-1")
   with_tool(() => {
     expect_refusal("{command} --density {density}", 2, "0.05 to 5 kilograms per square meter")
+  })
+}
+
+const play_help = """
+  usage: drum play [options] DRAWING
+  strike the drum in a drawing, and write its sound
+    -o, --out FILE  the WAV file to write (- for standard input or output) (required)
+    --strike X,Y    where to strike, in percent across and down the drawing
+    --pickup X,Y    where to listen, if not at the strike point
+    --tension N     in newtons per meter, from 100 to 20000 (2000 by default)
+    --note NOTE     choose the tension that gives this first tone, such as A2, F#3 or 110 (in Hz)
+    --damping N     the sound falls by 1/e this many times a second: 0, or 0.1 to 100 (3 by default)
+    --size N        the longer side of the whole drawing in meters, from 0.1 to 2 (0.5 by default)
+    --density N     the skin's kilograms per square meter, from 0.05 to 5 (0.26 by default)
+    --mallet NAME   a softer one stirs fewer overtones (one of hard, medium, soft) (medium by default)
+    --seconds N     how long to record (2 by default)
+    --show          sketch the skin, the strike (X) and the pickup (O) on standard error
+    --plain         use the slow cell-by-cell code, which gives the same sound
+    -h, --help
+  """
+
+const tones_help = """
+  usage: drum tones [options] DRAWING
+  list the lowest tones of the drum in a drawing
+    --strike X,Y   where to strike, in percent across and down the drawing
+    --pickup X,Y   where to listen, if not at the strike point
+    --tension N    in newtons per meter, from 100 to 20000 (2000 by default)
+    --note NOTE    choose the tension that gives this first tone, such as A2, F#3 or 110 (in Hz)
+    --size N       the longer side of the whole drawing in meters, from 0.1 to 2 (0.5 by default)
+    --density N    the skin's kilograms per square meter, from 0.05 to 5 (0.26 by default)
+    --mallet NAME  a softer one stirs fewer overtones (one of hard, medium, soft) (medium by default)
+    --count N      how many tones to list (8 by default)
+    --show         sketch the skin, the strike (X) and the pickup (O) on standard error
+    -h, --help
+  """
+
+test "--help lists each command's options, in order" with scenarios {
+  (command, help) = each(("play", play_help), ("tones", tones_help))
+  with_tool(() => {
+    expect run_command("{command} --help") == CommandResult { stdout: help + "\n" }
   })
 }
 

@@ -139,6 +139,12 @@ expect_table(ELL, "--strike 30,60 --count 2", "2000.0", """
 """)
 
 STRIP = "#" * 41 + "\n#" + " " * 39 + "#\n" + "#" * 41
+expect_table(STRIP, "--strike 30,40 --size 0.6 --mallet hard --count 3", "2000.0", """
+    1  716.33  1.000  F5   +44  -3
+    2  727.45  1.016  F#5  -30  0
+    3  745.60  1.041  F#5  +13  -19
+""")
+
 narrow = run("play", STRIP, "-o strip.wav --size 2 --density 1 --note A2")
 assert (narrow.returncode, narrow.stdout, narrow.stderr) == (0, b"", b"tension 2017.2 N/m\n"), narrow
 
@@ -151,6 +157,23 @@ with open("thin.wav", "rb") as sound:
 refused = run("play", SQUARE, "-o - --density 5 --note A2")
 assert (refused.returncode, refused.stdout) == (2, b""), refused
 assert b"6.32 to 89.44 Hz. A smaller --size" in refused.stderr, refused
+
+
+# The smaller of two rooms is heard if it's struck. These are in box lines, with CR LF after each.
+TWO_ROOMS = "┌───┬───────┐\r\n│   │       │\r\n│   │       │\r\n└───┴───────┘\r\n"
+expect_table(TWO_ROOMS, "--strike 12,40 --count 3", "2000.0", """
+    1  317.18  1.000  D#4  +33  0
+    2  437.52  1.379  A4   -10  -11
+    3  557.91  1.759  C#5  +11  -5
+""")
+
+# A lone mark pins the skin.
+PINNED = "#########\n#       #\n#  x    #\n#       #\n#########\n"
+expect_table(PINNED, "--strike 70,30 --note A2 --count 3", "1296.1", """
+    1  110.00  1.000  A2   +0   0
+    2  157.87  1.435  D#3  +25  0
+    3  162.24  1.475  E3   -27  -2
+""")
 
 
 def tones_of(drawing, options):
