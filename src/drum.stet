@@ -1,28 +1,24 @@
 // Strikes a drum with a mallet, and records the skin's velocity at the pickup.
 part proofs/drum
 
-import math { pi }
 import ./fast { Sheet }
 import ./grid { Cell, Mask }
 import ./layout { Layout }
-import ./modes { Mode }
+import ./mallet { Mallet, force_at }
+import ./modes
 import ./skin { Skin }
 import ./tape { Tape }
 import ./tuning { Step, StepsPerSample, Tuning, sample_rate }
 import ./wav
 
-// A mallet presses on a round patch, with a force that swells and dies away. A softer one is wider
-// and stays longer, and so stirs fewer overtones. The radius is in meters.
-pub table Mallet | radius: F64 | contact: Duration {
-  hard           | 0.008       | 600us
-  medium         | 0.015       | 1500us
-  soft           | 0.03        | 4ms
-}
-
 // The two give the same samples.
 pub type Engine = vector | plain
 
-pub type Drum { pub readonly layout: Layout, pub readonly tuning: Tuning, mallet: Mallet }
+pub type Drum {
+  pub readonly layout: Layout,
+  pub readonly tuning: Tuning,
+  pub readonly mallet: Mallet,
+}
 
 // Fits the tuning's damping to the skin.
 pub fn Drum.new(layout: Layout, tuning: Tuning, mallet: Mallet) -> Drum {
@@ -213,47 +209,9 @@ fn Drum.play(self, edit head: Head, steps_taken: Size, edit heard: [F32]) {
   head.run(step, @layout.pickup, edit heard[pushes..])
 }
 
-// A mode's amplitude in an undamped drum's samples, once the mallet has left. It has a sign, so
-// that the amplitudes of modes with one frequency can be added.
-pub fn Drum.amplitude_of(self, mode: Mode) -> F64 {
-  turn = @tuning.turn_of(mode.curvature)
+pub fn Drum.contact_steps(self) -> Int { @mallet.contact_steps(@tuning.steps_per_sample()) }
 
-  // The force dies away just as it swelled, so the sines about its middle cancel.
-  contact_steps = F64(@contact_steps())
-  var impulse = 0.0
-  for time in 0..@contact_steps() {
-    from_middle = F64(time) + 0.5 - contact_steps / 2.0
-    impulse += force_at(F64(time), contact_steps) * (turn * from_middle).cos()
-  }
-
-  // A push sets the velocity half a step before its crest, and a sample is the mean of its steps.
-  crest = impulse / (turn / 2.0).cos()
-  steps = F64(@tuning.steps_per_sample())
-  sampled = crest * (steps * turn / 2.0).sin() / (steps * (turn / 2.0).sin())
-  sampled * @patch().sum(((cell, share)) => share * mode.shape[cell]) * mode.shape[@layout.pickup]
-}
-
-fn Drum.contact_steps(self) -> Int {
-  @mallet.contact.micros() * sample_rate / 1_000_000 * @tuning.steps_per_sample()
-}
-
-// The mallet's force in the middle of a step.
-fn force_at(time: F64, contact_steps: F64) -> F64 { bump(2.0 * (time + 0.5) / contact_steps - 1.0) }
-
-// The cells under the mallet, each with its share of the force at the center.
-fn Drum.patch(self) -> List<(Cell, F64)> {
-  radius = @mallet.radius / @tuning.size * F64(grid.side - 1)
-  var patch = List<(Cell, F64)>()
-  for cell in 0..grid.cell_count {
-    distance = grid.distance(@layout.strike, cell)
-    if distance < radius { patch.push((cell, bump(distance / radius))) }
-  }
-
-  patch
-}
-
-// A smooth hill, which is 1 at 0 and falls to 0 at -1 and 1.
-fn bump(x: F64) -> F64 { 0.5 + 0.5 * (pi * x).cos() }
+pub fn Drum.patch(self) -> List<(Cell, F64)> { @mallet.patch(@layout.strike, @tuning.size) }
 
 // The skin, in the form that an engine works on.
 type Head = vector(Sheet) | plain(Skin)

@@ -1,5 +1,6 @@
+import math
 import random
-import ./modes { Modes }
+import ./modes { Mode, Modes }
 
 // A small square of skin, which is quick to simulate.
 fn small_drum(tuning: Tuning, mallet: Mallet) -> Drum {

@@ -4,8 +4,9 @@ import io
 import sockets
 import system
 import ./drawing
-import ./drum { Drum, Mallet }
+import ./drum { Drum }
 import ./layout { Layout, Point }
+import ./mallet { Mallet }
 import ./note { Note }
 import ./shapes { Shape }
 import ./sketch

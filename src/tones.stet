@@ -1,6 +1,7 @@
 // Lists the lowest tones in an undamped drum's sound.
 import ./drum { Drum }
-import ./modes { Modes }
+import ./mallet
+import ./modes { Mode, Modes }
 import ./note
 import ./tuning { pitch_limit }
 
@@ -25,13 +26,34 @@ fn separate_tones(drum: Drum, count: Count) -> List<Tone> {
   while modes.next() is some(mode) {
     hertz = drum.tuning.hertz_of(mode.curvature)
     if tones.size >= count and not ring_as_one(tones[tones.size - 1].hertz, hertz) { break }
-    tones.push(Tone { hertz, amplitude: drum.amplitude_of(mode) })
+    tones.push(Tone { hertz, amplitude: amplitude_of(drum, mode) })
 
     // This usually saves finding a mode only to drop it.
     if tones.size >= count and not ring_as_one(hertz, drum.tuning.hertz_of(modes.floor())) { break }
   }
 
   tones.sorted_by(tone => tone.hertz)
+}
+
+// A mode's amplitude in an undamped drum's samples, once the mallet has left. It has a sign, so
+// that the amplitudes of modes with one frequency can be added.
+fn amplitude_of(drum: Drum, mode: Mode) -> F64 {
+  turn = drum.tuning.turn_of(mode.curvature)
+
+  // The force dies away just as it swelled, so the sines about its middle cancel.
+  contact_steps = F64(drum.contact_steps())
+  var impulse = 0.0
+  for time in 0..drum.contact_steps() {
+    from_middle = F64(time) + 0.5 - contact_steps / 2.0
+    impulse += mallet.force_at(F64(time), contact_steps) * (turn * from_middle).cos()
+  }
+
+  // A push sets the velocity half a step before its crest, and a sample is the mean of its steps.
+  crest = impulse / (turn / 2.0).cos()
+  steps = F64(drum.tuning.steps_per_sample())
+  sampled = crest * (steps * turn / 2.0).sin() / (steps * (turn / 2.0).sin())
+  sampled * drum.patch().sum(((cell, share)) => share * mode.shape[cell])
+    * mode.shape[drum.layout.pickup]
 }
 
 // Gives each tone the joint amplitude of the run that it rings with.

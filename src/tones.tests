@@ -1,8 +1,8 @@
 import math { tau }
 import random
-import ./drum { Mallet }
 import ./grid { Cell, Mask }
 import ./layout { Layout }
+import ./mallet { Mallet }
 import ./tuning { Density, Meters, Tension, Tuning, sample_rate }
 import ./wav
 
