@@ -1,8 +1,8 @@
 // Strikes a drum with a mallet, and records the skin's velocity at the pickup.
 part proofs/drum
 
-import ./fast { Sheet }
-import ./grid { Cell, Mask }
+import ./engine { Engine, Simulation, pressed }
+import ./grid { Cell }
 import ./layout { Layout }
 import ./mallet { Mallet, force_at }
 import ./modes
@@ -10,9 +10,6 @@ import ./skin { Skin }
 import ./tape { Tape }
 import ./tuning { Step, StepsPerSample, Tuning, sample_rate }
 import ./wav
-
-// The two give the same samples.
-pub type Engine = vector | plain
 
 pub type Drum {
   pub readonly layout: Layout,
@@ -34,8 +31,8 @@ const samples_per_batch = 4096
 const least_top_speed = 1e-13
 
 // A drum as it's being recorded, with its loudest sample so far. Once there's nothing more to hear,
-// it has no head.
-type Performance { head: Head?, peak: F32 = 0.0 }
+// it has no simulation.
+type Performance { simulation: Simulation?, peak: F32 = 0.0 }
 
 pub fn Drum.record(self, sample_count: Size, engine: Engine) -> List<F32> {
   claim result.size == sample_count
@@ -107,8 +104,8 @@ pub proof fn tape_has_the_plain_file(drum: Drum, sample_count: Size) {
 fn Drum.begin(self, engine: Engine, sample_count: Size) -> Performance {
   claim @has_performed(result, 0, sample_count)
 
-  if @ends_before_the_wave(sample_count) { return Performance { head: none } }
-  Performance { head: engine.head_at_rest(@layout.mask) }
+  if @ends_before_the_wave(sample_count) { return Performance { simulation: none } }
+  Performance { simulation: engine.at_rest(@layout.mask) }
 }
 
 // Whether a recording is over before a wave could go straight from the mallet's edge to the pickup.
@@ -137,8 +134,8 @@ fn Drum.next_batch(
   }
 
   count = min(samples_per_batch, sample_count - done)
-  edit head = performance.head else return List.filled(count, F32(0))
-  samples = @play_samples(edit head, done, count)
+  edit simulation = performance.simulation else return List.filled(count, F32(0))
+  samples = @play_samples(edit simulation, done, count)
 
   // A damped drum has died away once no sample to come could show in the file. It's only worth
   // looking at the whole skin after a batch that doesn't show.
@@ -147,25 +144,25 @@ fn Drum.next_batch(
   faintest = max(wav.faintest_beside(performance.peak), least_top_speed)
   if @tuning.damping > 0.0
       and F64(batch_peak) < faintest
-      and head.plain_skin().top_speed(@tuning.step()) < faintest {
-    performance.head = none
+      and simulation.plain_skin().top_speed(@tuning.step()) < faintest {
+    performance.simulation = none
   }
 
   samples
 }
 
-fn Drum.play_samples(self, edit head: Head, done: Size, count: Size) -> List<F32> {
+fn Drum.play_samples(self, edit simulation: Simulation, done: Size, count: Size) -> List<F32> {
   claim result.size == count
-  claim if (old head).rim_is_still() { head.rim_is_still() }
-  claim if @has_played(old head, done) {
-    @has_played(head, done + result.size)
+  claim if (old simulation).rim_is_still() { simulation.rim_is_still() }
+  claim if @has_played(old simulation, done) {
+    @has_played(simulation, done + result.size)
       and every at in 0..result.size { identical(result[at], @score().sample(done + at)) }
   }
 
-  spec (score, is_in_step) = (@score(), @has_played(head, done))
+  spec (score, is_in_step) = (@score(), @has_played(simulation, done))
   steps_per_sample = @tuning.steps_per_sample()
   var heard = List.filled(count * steps_per_sample, F32(0))
-  @play(edit head, done * steps_per_sample, edit heard)
+  @play(edit simulation, done * steps_per_sample, edit heard)
 
   samples = List.filled_by(count, sample => {
     heard[sample * steps_per_sample..][..steps_per_sample].sum() / F32(steps_per_sample)
@@ -175,7 +172,7 @@ fn Drum.play_samples(self, edit head: Head, done: Size, count: Size) -> List<F32
     every at in 0..count { identical(samples[at], score.sample(done + at)) }
   } by {
     prove every at in 0..count { identical(samples[at], score.sample(done + at)) } by {
-      sample_is_in_batch(score, head.skin(), heard, done, count, at)
+      sample_is_in_batch(score, simulation.skin(), heard, done, count, at)
     }
   }
 
@@ -183,22 +180,22 @@ fn Drum.play_samples(self, edit head: Head, done: Size, count: Size) -> List<F32
 }
 
 // Takes a step for each item of `heard`. While the mallet touches the skin, it pushes before each.
-fn Drum.play(self, edit head: Head, steps_taken: Size, edit heard: [F32]) {
+fn Drum.play(self, edit simulation: Simulation, steps_taken: Size, edit heard: [F32]) {
   spec score = @score()
-  spec is_in_step = identical((old head).skin(), score.skin_after(steps_taken))
-  claim if (old head).rim_is_still() { head.rim_is_still() }
-  claim if is_in_step { score.has_run(head.skin(), heard, steps_taken) }
+  spec is_in_step = identical((old simulation).skin(), score.skin_after(steps_taken))
+  claim if (old simulation).rim_is_still() { simulation.rim_is_still() }
+  claim if is_in_step { score.has_run(simulation.skin(), heard, steps_taken) }
 
   step = @tuning.step()
   contact_steps = @contact_steps()
   pushes = (contact_steps - steps_taken).clamp(0, heard.size)
   patch = if pushes > 0 { @patch() } else { [] }
   for time in 0..pushes {
-    invariant if is_in_step { score.has_run(head.skin(), heard[..time], steps_taken) }
+    invariant if is_in_step { score.has_run(simulation.skin(), heard[..time], steps_taken) }
 
     force = force_at(F64(steps_taken + time), F64(contact_steps))
-    head.press(patch, force, step)
-    head.run(step, @layout.pickup, edit heard[time..time + 1])
+    simulation.press(patch, force, step)
+    simulation.run(step, @layout.pickup, edit heard[time..time + 1])
     proof mallet_presses(score, steps_taken + time)
   }
 
@@ -206,74 +203,9 @@ fn Drum.play(self, edit head: Head, steps_taken: Size, edit heard: [F32]) {
     rings_freely(score, steps_taken + pushes, heard.size - pushes)
   }
 
-  head.run(step, @layout.pickup, edit heard[pushes..])
+  simulation.run(step, @layout.pickup, edit heard[pushes..])
 }
 
 pub fn Drum.contact_steps(self) -> Int { @mallet.contact_steps(@tuning.steps_per_sample()) }
 
 pub fn Drum.patch(self) -> List<(Cell, F64)> { @mallet.patch(@layout.strike, @tuning.size) }
-
-// The skin, in the form that an engine works on.
-type Head = vector(Sheet) | plain(Skin)
-
-fn Engine.head_at_rest(self, mask: Mask) -> Head {
-  claim result.rim_is_still()
-  claim identical(result.skin(), Skin.still(mask))
-
-  match self {
-    :vector => :vector(Sheet.at_rest(mask))
-    :plain => :plain(Skin.at_rest(mask))
-  }
-}
-
-spec fn Head.skin(self) -> Skin {
-  match self {
-    :vector(sheet) => sheet.skin
-    :plain(skin) => skin
-  }
-}
-
-fn Head.plain_skin(self) -> Skin {
-  claim identical(result, @skin())
-
-  match self {
-    :vector(sheet) => sheet.plain_skin()
-    :plain(skin) => skin
-  }
-}
-
-spec fn Head.rim_is_still(self) -> Bool {
-  match self {
-    :vector(sheet) => sheet.rim_is_still()
-    :plain(skin) => skin.rim_is_still()
-  }
-}
-
-// Pushes each cell of a patch with its share of a force.
-fn Head.press(edit self, patch: [(Cell, F64)], force: F64, step: Step) {
-  claim if (old self).rim_is_still() { @rim_is_still() }
-  claim identical(@skin(), pressed((old self).skin(), patch, force, step))
-
-  for (cell, share) in patch { @push(cell, F32(force * share), step) }
-}
-
-fn Head.push(edit self, cell: Cell, speed: F32, step: Step) {
-  claim if (old self).rim_is_still() { @rim_is_still() }
-  claim identical(@skin(), (old self).skin().pushed(cell, speed, step))
-
-  match edit self {
-    :vector(sheet) => sheet.push(cell, speed, step)
-    :plain(skin) => skin.push(cell, speed, step)
-  }
-}
-
-fn Head.run(edit self, step: Step, pickup: Cell, edit heard: [F32]) {
-  claim if (old self).rim_is_still() { @rim_is_still() }
-  claim identical(@skin(), (old self).skin().stepped(step, heard.size))
-  claim (old self).skin().sounds_like(heard, step, pickup)
-
-  match edit self {
-    :vector(sheet) => sheet.run(step, pickup, edit heard)
-    :plain(skin) => skin.run(step, pickup, edit heard)
-  }
-}

@@ -1,5 +1,6 @@
 import math
 import random
+import ./grid { Mask }
 import ./modes { Mode, Modes }
 
 // A small square of skin, which is quick to simulate.
@@ -70,8 +71,8 @@ test "an undamped drum keeps ringing" {
 // Sets a skin swinging in one mode, and returns how many times a second that falls by 1/e.
 fn fading_of(drum: Drum, mode: Mode) -> F64 {
   step = drum.tuning.step()
-  var head = Engine.vector.head_at_rest(drum.layout.mask)
-  for cell, height in mode.shape { head.push(cell, F32(height), step) }
+  var simulation = Engine.vector.at_rest(drum.layout.mask)
+  for cell, height in mode.shape { simulation.push(cell, F32(height), step) }
 
   // In a fading sine, x(t)² - x(t - lag) x(t + lag) goes as the energy does. It's clearest if the
   // lag is about a quarter of a swing.
@@ -80,10 +81,10 @@ fn fading_of(drum: Drum, mode: Mode) -> F64 {
   var x = List<F64>()
   for steps in [1, lag, lag, 2000 - 2 * lag, lag, lag] {
     var heard = List.filled(steps, F32(0))
-    head.run(step, drum.layout.pickup, edit heard)
+    simulation.run(step, drum.layout.pickup, edit heard)
 
     // Rounding stirs the other modes, so any one cell would be too noisy to show the least damping.
-    x.push(math.dot(mode.shape, head.plain_skin().velocity.map(velocity => F64(velocity))))
+    x.push(math.dot(mode.shape, simulation.plain_skin().velocity.map(velocity => F64(velocity))))
   }
 
   (early, late) = (x[1] * x[1] - x[0] * x[2], x[4] * x[4] - x[3] * x[5])
@@ -125,14 +126,14 @@ test "a drum that has died away stops, and has the file that it would have had a
   layout = Layout { mask, strike, pickup: if is_far { grid.cell_at(12, 3) } else { strike } }
   drum = Drum(layout, Tuning { ..settings, damping }, mallet)
   var performance = drum.begin(:vector, wav.max_samples), samples = List<F32>()
-  while performance.head is not none {
+  while performance.simulation is not none {
     expect samples.size < sample_rate
     samples.append(drum.next_batch(edit performance, samples.size, wav.max_samples))
   }
 
   samples.append(drum.next_batch(edit performance, samples.size, wav.max_samples))
-  var head = Engine.vector.head_at_rest(mask)
-  expect wav.encode(samples) == wav.encode(drum.play_samples(edit head, 0, samples.size))
+  var simulation = Engine.vector.at_rest(mask)
+  expect wav.encode(samples) == wav.encode(drum.play_samples(edit simulation, 0, samples.size))
 }
 
 type Spot = Int where 1 <= it <= 30

@@ -37,11 +37,6 @@ spec fn Drum.score(self) -> Score {
   }
 }
 
-spec fn pressed(skin: Skin, patch: [(Cell, F64)], force: F64, step: Step) -> Skin {
-  (cell, share) = patch.last() else return skin
-  pressed(skin, patch[..patch.size - 1], force, step).pushed(cell, F32(force * share), step)
-}
-
 spec fn Score.skin_after(self, steps: Int) -> Skin {
   opaque
 
@@ -85,17 +80,17 @@ spec fn Score.has_run(self, skin: Skin, heard: [F32], steps_taken: Int) -> Bool 
     and every time in 0..heard.size { identical(heard[time], @heard(steps_taken + time)) }
 }
 
-spec fn Drum.has_played(self, head: Head, sample_count: Int) -> Bool {
+spec fn Drum.has_played(self, simulation: Simulation, sample_count: Int) -> Bool {
   score = @score()
-  head.rim_is_still()
-    and identical(head.skin(), score.skin_after(sample_count * score.steps_per_sample))
+  simulation.rim_is_still()
+    and identical(simulation.skin(), score.skin_after(sample_count * score.steps_per_sample))
 }
 
 spec fn Drum.has_performed(self, performance: Performance, done: Int, sample_count: Size) -> Bool {
   batches = done / samples_per_batch
-  done % samples_per_batch == 0 and match performance.head {
-    some(head) => not @is_silent_after(batches, sample_count)
-      and @has_played(head, done)
+  done % samples_per_batch == 0 and match performance.simulation {
+    some(simulation) => not @is_silent_after(batches, sample_count)
+      and @has_played(simulation, done)
       and identical(performance.peak, @score().peak_after(batches))
     none => @is_silent_after(batches, sample_count)
   }
