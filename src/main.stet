@@ -8,6 +8,7 @@ import ./drum { Drum }
 import ./layout { Layout, Point }
 import ./mallet { Mallet }
 import ./note { Note }
+import ./recorder
 import ./shapes { Shape }
 import ./sketch
 import ./tones
@@ -170,10 +171,10 @@ fn cannot_write(cause: io.Error) -> Failure {
 // The sound is finished before the file is begun, so that until then Ctrl-C can just end the run.
 fn save_sound(drum: Drum, sample_count: Size, is_plain: Bool, out: Path?) {
   if is_plain {
-    file = wav.encode(drum.record(sample_count, :plain))
+    file = wav.encode(recorder.record(drum, sample_count, :plain))
     write(out, add => add(file))
   } else {
-    tape = drum.record_on_tape(sample_count, :vector)
+    tape = recorder.record_on_tape(drum, sample_count, :vector)
     write(out, add => tape.write(add))
   }
 }

@@ -3,6 +3,7 @@ import random
 import ./grid { Cell, Mask }
 import ./layout { Layout }
 import ./mallet { Mallet }
+import ./recorder
 import ./tuning { Density, Meters, Tension, Tuning, sample_rate }
 import ./wav
 
@@ -33,7 +34,8 @@ test "all of a skin's tones add up to its sound" (
   // A recording is silent unless it lasts until the wave has come, which is from under 6 cells
   // away.
   crossing = 6.0 * size / 127.0 / (tension / density).sqrt() * F64(sample_rate)
-  recording = drum.record(contact + 100 + crossing.to_int_clamped(0, sample_rate), :vector)
+  recording =
+    recorder.record(drum, contact + 100 + crossing.to_int_clamped(0, sample_rate), :vector)
   samples = recording[..contact + 100]
 
   // The samples' rounding goes by their size, and by the mallet's force, which is 1.
