@@ -1,36 +1,17 @@
 #!/usr/bin/env python3
 # Listens to how the built program's drums die away.
-import array
-import cmath
 import math
-import os
 import random
 import resource
-import subprocess
 
-RATE = 44100
-
-
-def output_of(command, drawing, options):
-    arguments = [os.environ["PROGRAM"], command, "-", *options.split()]
-    return subprocess.run(arguments, input=drawing.encode(), capture_output=True, check=True).stdout
-
-
-def play(drawing, options):
-    return array.array("h", output_of("play", drawing, f"-o - {options}")[44:])
-
-
-def strength(samples, hertz):
-    turn = -1j * math.tau * hertz / RATE
-    tapered = (s * math.sin(math.pi * at / len(samples)) ** 2 for at, s in enumerate(samples))
-    return abs(sum(s * cmath.exp(turn * at) for at, s in enumerate(tapered)))
+from helpers import RATE, STRIP, TAILED_SQUARE, play, shape, strength, tapered
 
 
 def fading_of(drawing, options, hertz):
     """How many times a second a tone falls by 1/e. The undamped drum shows what's only beating."""
     damped, free = (play(drawing, f"{options} --seconds 1 --damping {n}") for n in [3, 0])
     early, late = (
-        strength(damped[part], hertz) / strength(free[part], hertz)
+        strength(tapered(damped[part]), hertz) / strength(tapered(free[part]), hertz)
         for part in [slice(RATE // 4, RATE // 2), slice(3 * RATE // 4, RATE)]
     )
     return 2 * math.log(early / late) if late else math.inf
@@ -41,9 +22,6 @@ def band(inner, outer):
     is_rim = lambda radius: min(abs(radius - inner), abs(radius - outer)) < 0.6
     return "\n".join("".join("#" if is_rim(radius) else " " for radius in row) for row in rows)
 
-
-STRIP = "#" * 41 + "\n#" + " " * 39 + "#\n" + "#" * 41
-TAILED_SQUARE = "#" * 41 + "\n#   #\n#####"
 
 # A narrow skin's first tone fades at about the rate that's asked, as a broad one's does.
 for drawing, options in [
@@ -58,9 +36,8 @@ for drawing, options in [
 
 def timed_play(drawing, options):
     """Returns the samples, and the processor's time for them. One core has no waiting in that."""
-    os.environ["STET_CORES"] = "1"
     before = resource.getrusage(resource.RUSAGE_CHILDREN).ru_utime
-    samples = play(drawing, options)
+    samples = play(drawing, options, cores=1)
     return samples, resource.getrusage(resource.RUSAGE_CHILDREN).ru_utime - before
 
 
@@ -70,10 +47,6 @@ def expect_free_silence(drawing, options, seconds):
     long, long_time = timed_play(drawing, f"{options} --seconds {seconds + 60}")
     assert long[: len(short)] == short and not any(long[len(short) :]), options
     assert long_time < 2 * short_time + 0.5, (options, short_time, long_time)
-
-
-def shape(name):
-    return subprocess.check_output([os.environ["PROGRAM"], "shape", name], text=True)
 
 
 expect_free_silence(shape("circle"), "--size 0.15", 5)

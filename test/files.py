@@ -7,6 +7,8 @@ import subprocess
 import time
 from pathlib import Path
 
+from helpers import PROGRAM
+
 DRAWING = b"\n+---+\n|   |\n+---+\n"
 
 # Each of these plays the file `drawing`. The output goes in place of {}.
@@ -75,7 +77,7 @@ for engine in [[], ["--plain"]]:
     other.unlink()
     reader, writer = os.pipe()
     os.write(writer, bytes(fcntl.fcntl(writer, fcntl.F_GETPIPE_SZ)))
-    command = [os.environ["PROGRAM"], *"play drawing -o other --seconds 0.01 --show".split()]
+    command = [PROGRAM, *"play drawing -o other --seconds 0.01 --show".split()]
     with subprocess.Popen(command + engine, stderr=writer) as run, open(reader, "rb") as errors:
         os.close(writer)
         time.sleep(0.5)

@@ -1,24 +1,8 @@
 #!/usr/bin/env python3
 # Listens to the built program at the least damping, which takes long recordings.
-import array
 import math
-import os
-import subprocess
 
-RATE = 44100
-PROGRAM = os.environ["PROGRAM"]
-SQUARE = subprocess.check_output([PROGRAM, "shape", "square"])
-
-
-def play(drawing, options):
-    command = [PROGRAM, "play", "-", "-o", "-", *options.split()]
-    sound = subprocess.check_output(command, input=drawing, env=os.environ | {"STET_CORES": "1"})
-    return array.array("h", sound[44:])
-
-
-def loudness(samples):
-    return math.sqrt(sum(s * s for s in samples) / len(samples))
-
+from helpers import RATE, loudness, play, shape
 
 # The least damping is the likeliest to be rounded away, most of all at 22 steps for each sample.
 # Every tone should fall by at least 1/e in ten seconds, and the lowest not much faster.
@@ -29,6 +13,6 @@ for size, density, tension, seconds in [
     ("0.5", "5", "2000", 10),
 ]:
     options = f"--size {size} --density {density} --tension {tension} --seconds {seconds}"
-    slow = play(SQUARE, f"{options} --damping 0.1 --mallet soft")
+    slow = play(shape("square"), f"{options} --damping 0.1 --mallet soft", cores=1)
     rate = math.log(loudness(slow[-2 * RATE : -RATE]) / loudness(slow[-RATE:]))
     assert 0.09 < rate < 0.2, (options, rate)

@@ -6,20 +6,22 @@ import subprocess
 import time
 from pathlib import Path
 
-SECONDS = 1000
+from helpers import PROGRAM, RATE, output_of
 
-Path("drawing").write_text("+---+\n|   |\n+---+\n")
+SECONDS = 1000
+DRAWING = "+---+\n|   |\n+---+\n"
+
+Path("drawing").write_text(DRAWING)
 folder = Path("sounds")
 folder.mkdir()
 out = folder / "out.wav"
-brief = "play drawing -o - --seconds 0.01".split()
-old_sound = subprocess.check_output([os.environ["PROGRAM"], *brief])
+old_sound = output_of("play", DRAWING, "-o - --seconds 0.01")
 
 
 def signal_a_save(number, disposition):
     """Returns the exit code of a run that starts with that disposition for the signal."""
     out.write_bytes(old_sound)
-    command = [os.environ["PROGRAM"], "play", "drawing", "-o", out]
+    command = [PROGRAM, "play", "drawing", "-o", out]
     command += ["--damping", "100", "--seconds", str(SECONDS)]
     with subprocess.Popen(command, preexec_fn=lambda: signal.signal(number, disposition)) as run:
         while run.poll() is None and os.listdir(folder) == [out.name]:
@@ -31,7 +33,7 @@ def signal_a_save(number, disposition):
 
 
 def is_finished():
-    return out.stat().st_size == 44 + 2 * 44100 * SECONDS
+    return out.stat().st_size == 44 + 2 * RATE * SECONDS
 
 
 # On a busy machine, a signal may come too late to stop the save.

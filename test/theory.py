@@ -4,11 +4,8 @@
 # checks those.
 import cmath
 import math
-import os
-import struct
-import subprocess
 
-RATE = 44100
+from helpers import RATE, play
 
 # A mallet's radius in meters, and the number of samples that it touches the skin for.
 MALLETS = {"hard": (0.008, 26), "medium": (0.015, 66), "soft": (0.03, 176)}
@@ -71,14 +68,13 @@ for size, density, tension, damping, mallet, steps in [
     (0.2, 0.05, 20000, 30, "hard", 14),
     (0.2, 5, 2000, 30, "soft", 1),
 ]:
-    command = [os.environ["PROGRAM"], "play", "-", "-o", "-", "--seconds", "0.02"]
-    command += f"--size {size} --tension {tension} --damping {damping} --mallet {mallet}".split()
-    command += ["--density", str(density)]
+    options = f"--size {size} --density {density} --tension {tension} --damping {damping}"
+    options += f" --mallet {mallet} --seconds 0.02"
     for option, (across, down) in [("--strike", STRIKE), ("--pickup", PICKUP)]:
-        command += [option, f"{100 * across},{100 * down}"]
+        options += f" {option} {100 * across},{100 * down}"
 
-    sound = subprocess.run(command, input=DRAWING.encode(), stdout=subprocess.PIPE, check=True)
-    heard = struct.unpack("<882h", sound.stdout[44:])
+    heard = play(DRAWING, options)
+    assert len(heard) == 882, options
 
     # A sample is the mean of its steps, so it's heard at the mean of their times.
     _, first = MALLETS[mallet]
@@ -87,4 +83,4 @@ for size, density, tension, damping, mallet, steps in [
 
     # The margin is for short ripples, which travel a little slowly on a grid.
     error = math.dist(normalized(heard[first:]), normalized(exact))
-    assert error < 0.04, (command, error)
+    assert error < 0.04, (options, error)

@@ -1,25 +1,11 @@
 #!/usr/bin/env python3
 # Lists the tones of full-size skins, and tunes them.
-import cmath
 import math
-import os
-import struct
-import subprocess
 
-RATE = 44100
+from helpers import RATE, SHAPE_NAMES, STRIP, output_of, play, run, shape, strength, tapered
+
 CENT = 2 ** (1 / 1200)
 SQUARE = "#####\n#   #\n#####\n"
-
-
-def run(command, drawing, options):
-    arguments = [os.environ["PROGRAM"], command, "-", *options.split()]
-    return subprocess.run(arguments, input=drawing.encode(), capture_output=True)
-
-
-def output_of(command, drawing, options):
-    result = run(command, drawing, options)
-    assert result.returncode == 0, result
-    return result.stdout
 
 
 def expect_table(drawing, options, tension, rows):
@@ -138,7 +124,6 @@ expect_table(ELL, "--strike 30,60 --count 2", "2000.0", """
     2  225.63  1.292  A3  +44  -14
 """)
 
-STRIP = "#" * 41 + "\n#" + " " * 39 + "#\n" + "#" * 41
 expect_table(STRIP, "--strike 30,40 --size 0.6 --mallet hard --count 3", "2000.0", """
     1  716.33  1.000  F5   +44  -3
     2  727.45  1.016  F#5  -30  0
@@ -190,18 +175,11 @@ for (hertz, _), turn in zip(tones_of(SQUARE, "--count 40"), turns[:40], strict=T
     assert abs(hertz - turn * RATE / math.tau) < 0.0051, hertz
 
 
-def strength(samples, hertz):
-    turn, total = cmath.exp(1j * math.tau * hertz / RATE), 0
-    for sample in samples:
-        total = total * turn + sample
-    return abs(total)
-
-
 def expect_tones_in_sound(drawing, options):
     tones = tones_of(drawing, f"{options} --count 20")
-    sound = output_of("play", drawing, f"{options} -o - --damping 0 --seconds 1")
-    samples = struct.unpack(f"<{RATE}h", sound[44:])[200:]
-    tapered = [s * math.sin(math.pi * at / len(samples)) ** 4 for at, s in enumerate(samples)]
+    samples = play(drawing, f"{options} --damping 0 --seconds 1")
+    assert len(samples) == RATE, options
+    ringing = tapered(samples[200:], power=4)
 
     # One second can't tell apart tones that are a few hertz from each other.
     clear = [
@@ -213,7 +191,7 @@ def expect_tones_in_sound(drawing, options):
 
     gains = []
     for hertz, level in clear:
-        flat, exact, sharp = (strength(tapered, hertz * CENT**cents) for cents in (-1, 0, 1))
+        flat, exact, sharp = (strength(ringing, hertz * CENT**cents) for cents in (-1, 0, 1))
         assert flat < exact > sharp, (drawing, hertz)
         gains.append(20 * math.log10(exact) - level)
 
@@ -221,10 +199,9 @@ def expect_tones_in_sound(drawing, options):
     assert max(gains) - min(gains) < 1.05, (drawing, gains)
 
 
-for shape in ["circle", "square", "triangle", "star", "kidney", "heart", "ring"]:
-    drawing = subprocess.check_output([os.environ["PROGRAM"], "shape", shape], text=True)
-    pickup = "60,70" if shape == "triangle" else "70,50"
-    expect_tones_in_sound(drawing, f"--size 0.2 --note C5 --mallet hard --pickup {pickup}")
+for name in SHAPE_NAMES:
+    pickup = "60,70" if name == "triangle" else "70,50"
+    expect_tones_in_sound(shape(name), f"--size 0.2 --note C5 --mallet hard --pickup {pickup}")
 
 # The lightest skin at 27 steps to a sample, and the heaviest.
 expect_tones_in_sound(ELL, "--size 0.1 --density 0.05 --tension 20000 --mallet hard")
