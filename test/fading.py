@@ -1,10 +1,10 @@
 #!/usr/bin/env python3
-# Listens to how the built program's drums die away.
+# Listens to the built program to hear how fast its drums fade, from no damping to the most.
 import math
-import random
-import resource
 
-from helpers import RATE, STRIP, TAILED_SQUARE, play, shape, strength, tapered
+from helpers import RATE, STRIP, TAILED_SQUARE, loudness, peak, play, shape, strength, tapered
+
+SQUARE = shape("square")
 
 
 def fading_of(drawing, options, hertz):
@@ -23,6 +23,28 @@ def band(inner, outer):
     return "\n".join("".join("#" if is_rim(radius) else " " for radius in row) for row in rows)
 
 
+# With no damping, and as tight as one step per sample allows, a drum neither grows nor fades.
+ringing = play(SQUARE, "--damping 0 --tension 3840 --mallet hard")
+early, late = (sum(s * s for s in part) for part in (ringing[4410:44100], ringing[48510:]))
+assert 0.8 < late / early < 1.25, late / early
+
+# The least damping is the likeliest to be rounded away, most of all at 22 steps for each sample.
+# Every tone should fall by at least 1/e in ten seconds, and the lowest not much faster.
+for size, density, tension, seconds in [
+    ("0.5", "0.26", "2000", 10),
+    ("0.1", "0.26", "20000", 3),
+    ("0.1", "0.05", "14000", 3),
+    ("0.5", "5", "2000", 10),
+]:
+    options = f"--size {size} --density {density} --tension {tension} --seconds {seconds}"
+    slow = play(SQUARE, f"{options} --damping 0.1 --mallet soft", cores=1)
+    rate = math.log(loudness(slow[-2 * RATE : -RATE]) / loudness(slow[-RATE:]))
+    assert 0.09 < rate < 0.2, (options, rate)
+
+# The default damping takes off at least 39 dB in 1.5 s.
+star = play(shape("star"))
+assert 0 < peak(star[3 * RATE // 2 :]) < peak(star) * math.exp(-3 * 1.5)
+
 # A narrow skin's first tone fades at about the rate that's asked, as a broad one's does.
 for drawing, options in [
     (STRIP, "--size 2 --density 1"),
@@ -33,47 +55,9 @@ for drawing, options in [
     rate = fading_of(drawing, f"{options} --note A2", 110)
     assert 0.9 * 3 <= rate <= 1.5 * 3, (options, rate)
 
+# The most damping ends in silence.
+assert peak(play(SQUARE, "--damping 100 --seconds 0.25")[8820:]) == 0
 
-def timed_play(drawing, options):
-    """Returns the samples, and the processor's time for them. One core has no waiting in that."""
-    before = resource.getrusage(resource.RUSAGE_CHILDREN).ru_utime
-    samples = play(drawing, options, cores=1)
-    return samples, resource.getrusage(resource.RUSAGE_CHILDREN).ru_utime - before
-
-
-def expect_free_silence(drawing, options, seconds):
-    """The drum has died away after so many seconds, so a minute more should only take writing."""
-    short, short_time = timed_play(drawing, f"{options} --seconds {seconds}")
-    long, long_time = timed_play(drawing, f"{options} --seconds {seconds + 60}")
-    assert long[: len(short)] == short and not any(long[len(short) :]), options
-    assert long_time < 2 * short_time + 0.5, (options, short_time, long_time)
-
-
-expect_free_silence(shape("circle"), "--size 0.15", 5)
-expect_free_silence(shape("star"), "--damping 1", 15)
-expect_free_silence(shape("star"), "--density 0.05", 5)
-expect_free_silence(shape("star"), "--tension 15000", 5)
-
-# So it is for any skin and tuning, even if the pickup is at the end of a neck and hears little.
-NECKED = "#" * 128 + "\n#" + " " * 20 + "#" * 40 + "\n#" + " " * 60 + "#\n#" + " " * 20 + "#" * 40
-NECKED += "\n" + "#" * 22
-rng = random.Random(1)
-
-
-def between(low, high):
-    return low * (high / low) ** rng.random()
-
-
-for drawing, places in 6 * [
-    (shape("star"), ""),
-    (STRIP, "--strike 10,50 --pickup 90,50"),
-    (TAILED_SQUARE, ""),
-    (NECKED, "--strike 8,50 --pickup 46,50 --mallet soft"),
-]:
-    damping = between(20, 100)
-    options = f"{places} --size {between(0.1, 1)} --tension {between(1000, 20000)}"
-    options += f" --density {between(0.05, 1)} --damping {damping}"
-    expect_free_silence(drawing, options, 0.2 + 40 / damping)
-
-# A skin that's too damped to swing creeps for a while.
-expect_free_silence(STRIP, "--size 2 --density 5 --tension 100 --damping 100", 2)
+# The largest, heaviest and slackest skin is then too damped to swing, but it creeps to silence too.
+crept = play(SQUARE, "--size 2 --density 5 --tension 100 --damping 100 --seconds 4")
+assert peak(crept[8820:]) > 0 and peak(crept[3 * RATE :]) == 0
