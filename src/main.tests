@@ -3,6 +3,7 @@ import random
 import server/scenarios {
   CommandResult, check_all_or_nothing, read_file, read_file_bytes, run_command, write_file,
 }
+import ./shapes { Shape }
 
 // A narrow strip, which is quick to simulate.
 const strip = "+{"-".repeat(20)}+\n|{" ".repeat(20)}|\n+{"-".repeat(20)}+\n"
