@@ -1,4 +1,6 @@
 // The drum command. Only this module reads or writes anything.
+part output
+
 import cli
 import io
 import sockets
@@ -29,7 +31,7 @@ type Failure { exit: Exit, message: Text }
 claim never uses files except [files.read, save_sound]
 
 claim before save_sound(_, _, _, out) {
-  if out is some(path) { last protect_output(_, asked) returned _ and asked == path }
+  if out is some(path) { last protect_output(asked, _) returned _ and asked == path }
 }
 
 fn main() -> u8 {
@@ -56,7 +58,7 @@ fn play(input: Path?, options: Play) {
   source = read_source(input)
   out = options.out.path()
   if out is some(path) {
-    protect_output(source.origin, path) catch io.Error(e) { fail cannot_write(e) }
+    protect_output(path, source.stat_for_message) catch io.Error(e) { fail cannot_write(e) }
   }
 
   Play { places, pitch, build, preview, damping, .. } = options
@@ -79,6 +81,26 @@ fn list_tones(input: Path?, options: Tones) {
   }
 }
 
+// A drawing as it was read. If it came from an ordinary file, a refusal of --out can say that it's
+// the drawing. That isn't what keeps the drawing safe: see `protect_output`.
+data Source { bytes: List<u8>, stat_for_message: io.Stat? }
+
+fn read_source(input: Path?) -> Source {
+  {
+    // This uses up standard input, so it has to be read through the file.
+    opened: io.File? = if input is some(path) { io.open(path) } else { io.open_stdin() }
+    file = opened else return Source { bytes: io.read_stdin(), stat_for_message: none }
+    stat = file.stat()
+    Source {
+      bytes: file.read_all(),
+      stat_for_message: if stat.kind is :file { stat } else { none },
+    }
+  } catch e {
+    fail Failure { exit: :bad_request, message: "{e}" }
+  }
+}
+
+// Prints any warning about the drawing, and the sketch if that was asked for.
 fn build_drum(
   bytes: [u8],
   places: Places,
@@ -112,78 +134,3 @@ fn choose_tension(pitch: Pitch, build: Build, placed: Layout) -> Tension {
 }
 
 fn tension_line(tension: Tension) -> Text { "tension {tension.to_fixed(1)} N/m" }
-
-fn cannot_write(cause: io.Error) -> Failure {
-  Failure { exit: :output_lost, message: "couldn't write the sound: {cause}" }
-}
-
-// The sound is finished before the file is begun, so that until then Ctrl-C can just end the run.
-fn save_sound(drum: Drum, sample_count: Size, is_plain: Bool, out: Path?) {
-  if is_plain {
-    file = wav.encode(recorder.record(drum, sample_count, :plain))
-    write(out, add => add(file))
-  } else {
-    tape = recorder.record_on_tape(drum, sample_count, :vector)
-    write(out, add => tape.write(add))
-  }
-}
-
-// A signal cancels a save, which removes its unfinished file, and only then ends the run.
-fn write(out: Path?, fill: fn(fn([u8]) fails io.Error) fails io.Error) {
-  path = out else return io.save_or_print(none, fill)
-  if is_stream(path) { return io.save_or_print(path, fill) }
-
-  (_, received) = sockets.until_signal([:int, :term, :hup], 5s, () => {
-    io.save_or_print(path, add => {
-      fill(add)
-      refuse_unless_replaceable(path)  // A long run leaves time for someone to make a file there.
-    })
-  })
-
-  if received is some(signal) { Signals.exit_with_signal(signal) }
-}
-
-// A pipe or a terminal has nothing to clean up, and a write to one may block past a cancel.
-fn is_stream(path: Path) -> Bool { io.stat(path) is some(target) and target.kind is not :file }
-
-// A drawing as it was read. Its origin is the file that it's kept in, which a pipe doesn't tell.
-data Source { bytes: List<u8>, origin: io.Stat? }
-
-fn read_source(input: Path?) -> Source {
-  {
-    // This uses up standard input, so it has to be read through the file.
-    opened: io.File? = if input is some(path) { io.open(path) } else { io.open_stdin() }
-    file = opened else return Source { bytes: io.read_stdin(), origin: none }
-    stat = file.stat()
-    Source { bytes: file.read_all(), origin: if stat.kind is :file { stat } else { none } }
-  } catch e {
-    fail Failure { exit: :bad_request, message: "{e}" }
-  }
-}
-
-// Fails if the output is the drawing, or any other file that mustn't be replaced.
-fn protect_output(origin: io.Stat?, output: Path) {
-  if origin is some(input) and io.stat(output) is some(target) and target.is_same_file(input) {
-    fail Failure {
-      exit: :bad_request,
-      message: "--out would overwrite the drawing, which isn't a WAV file",
-    }
-  }
-
-  refuse_unless_replaceable(output)
-}
-
-// An ordinary file may only be replaced if it's empty or a sound.
-fn refuse_unless_replaceable(output: Path) {
-  target = io.stat(output) else return
-  if target.kind is :file and target.size > 0 and not holds_a_sound(output) {
-    fail Failure {
-      exit: :bad_request,
-      message: "--out isn't a WAV file. Remove it, or choose another name",
-    }
-  }
-}
-
-fn holds_a_sound(path: Path) -> Bool {
-  io.open(path).read_exact(0, wav.header_size) is some(start) and wav.is_header(start)
-}
