@@ -3,24 +3,40 @@
 part proofs/drum
 
 import ./engine { Simulation, pressed }
-import ./grid { Cell }
+import ./grid { Cell, Mask }
 import ./layout { Layout }
 import ./mallet { Mallet, force_at }
 import ./modes
 import ./skin { Skin }
-import ./tuning { Step, StepsPerSample, Tuning }
+import ./tuning { Damping, Fading, Step, StepsPerSample, Tuning, broad_curvature }
 
 pub type Drum {
   pub readonly layout: Layout,
   pub readonly tuning: Tuning,
+  pub readonly fading: Fading,
   pub readonly mallet: Mallet,
 }
 
-// Fits the tuning's damping to the skin.
-pub fn Drum.new(layout: Layout, tuning: Tuning, mallet: Mallet) -> Drum {
-  narrow_curvature = if tuning.damping > 0.0 { modes.narrow_curvature(layout.mask) } else { none }
-  Drum { layout, tuning: Tuning { ..tuning, narrow_curvature }, mallet }
+pub fn Drum.new(layout: Layout, tuning: Tuning, damping: Damping, mallet: Mallet) -> Drum {
+  claim result.fading.damping() == damping
+
+  Drum { layout, tuning, fading: fit_damping(damping, layout.mask), mallet }
 }
+
+// Finding a broad skin's first mode would take as long as its whole sound, so this skips it.
+fn fit_damping(damping: Damping, mask: Mask) -> Fading {
+  if damping == 0.0 { return :undamped }
+  if modes.first_curvature_at_most(mask) <= broad_curvature { return :broad(damping) }
+  :narrow(damping, modes.first_curvature(mask))
+}
+
+pub fn Drum.step(self) -> Step { @tuning.step(@fading) }
+
+pub fn Drum.steps_per_sample(self) -> StepsPerSample { @tuning.steps_per_sample(@fading) }
+
+pub fn Drum.contact_steps(self) -> Int { @mallet.contact_steps(@steps_per_sample()) }
+
+pub fn Drum.patch(self) -> List<(Cell, F64)> { @mallet.patch(@layout.strike, @tuning.size) }
 
 // Returns the `count` samples that follow the first `done`. Each is the mean of its steps.
 pub fn Drum.compute_samples(
@@ -37,7 +53,7 @@ pub fn Drum.compute_samples(
   }
 
   spec (score, is_in_step) = (@score(), @is_simulated_up_to(simulation, done))
-  steps_per_sample = @tuning.steps_per_sample()
+  steps_per_sample = @steps_per_sample()
   var heard = List.filled(count * steps_per_sample, F32(0))
   @take_steps(edit simulation, done * steps_per_sample, edit heard)
 
@@ -63,7 +79,7 @@ fn Drum.take_steps(self, edit simulation: Simulation, steps_taken: Size, edit he
   claim if (old simulation).rim_is_still() { simulation.rim_is_still() }
   claim if is_in_step { score.has_run(simulation.skin(), heard, steps_taken) }
 
-  step = @tuning.step()
+  step = @step()
   contact_steps = @contact_steps()
   pushes = (contact_steps - steps_taken).clamp(0, heard.size)
   patch = if pushes > 0 { @patch() } else { [] }
@@ -82,7 +98,3 @@ fn Drum.take_steps(self, edit simulation: Simulation, steps_taken: Size, edit he
 
   simulation.run(step, @layout.pickup, edit heard[pushes..])
 }
-
-pub fn Drum.contact_steps(self) -> Int { @mallet.contact_steps(@tuning.steps_per_sample()) }
-
-pub fn Drum.patch(self) -> List<(Cell, F64)> { @mallet.patch(@layout.strike, @tuning.size) }

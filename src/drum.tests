@@ -7,10 +7,10 @@ import ./recorder { record }
 import ./tuning { sample_rate }
 
 // A small square of skin, which is quick to simulate.
-pub fn small_drum(tuning: Tuning, mallet: Mallet) -> Drum {
+pub fn small_drum(tuning: Tuning, damping: Damping, mallet: Mallet) -> Drum {
   mask = Mask.of((x, y) => x < 15 and y < 15)
   strike = grid.cell_at(5, 6)
-  Drum(Layout { mask, strike, pickup: strike }, tuning, mallet)
+  Drum(Layout { mask, strike, pickup: strike }, tuning, damping, mallet)
 }
 
 pub fn peak(samples: [F32]) -> F32 {
@@ -25,13 +25,13 @@ fn brightness(samples: [F32]) -> F32 {
   math.dot(changes, changes) / math.dot(samples, samples)
 }
 
-pub const usual = Tuning { size: 0.5, density: 0.26, tension: 2000.0, damping: 3.0 }
+pub const usual = Tuning { size: 0.5, density: 0.26, tension: 2000.0 }
 
 test "a softer mallet sounds duller" {
   [hard, medium, soft] = Mallet.all.map(mallet => {
     brightness(
       record(
-        small_drum(Tuning { ..usual, size: 1.0, tension: 500.0 }, mallet),
+        small_drum(Tuning { ..usual, size: 1.0, tension: 500.0 }, 3.0, mallet),
         1000,
         :vector,
       )[200..]
@@ -41,26 +41,26 @@ test "a softer mallet sounds duller" {
   expect hard > medium > soft
 }
 
-test "no tuning makes a drum grow louder" (tuning: Tuning) {
-  samples = record(small_drum(tuning, :hard), 1500, :vector)
+test "no tuning makes a drum grow louder" (tuning: Tuning, damping: Damping) {
+  samples = record(small_drum(tuning, damping, :hard), 1500, :vector)
   expect peak(samples) > 0.0
   expect peak(samples[750..]) <= 1.5 * peak(samples[..750])
 }
 
 test "a damped drum fades at least as fast as its damping says, and then falls silent" {
-  samples = record(small_drum(Tuning { ..usual, damping: 100.0 }, :hard), 22_050, :vector)
+  samples = record(small_drum(usual, 100.0, :hard), 22_050, :vector)
   expect peak(samples[882..]) < peak(samples) * F32(-100.0 * 0.02).exp()
   expect peak(samples[20_000..]) == 0.0
 }
 
 test "an undamped drum keeps ringing" {
-  samples = record(small_drum(Tuning { ..usual, damping: 0.0 }, :hard), 9000, :vector)
+  samples = record(small_drum(usual, 0.0, :hard), 9000, :vector)
   expect (peak(samples[8000..]) / peak(samples[100..1100])).is_near(1.0, 0.1)
 }
 
 // Sets a skin swinging in one mode, and returns how many times a second that falls by 1/e.
 fn fading_of(drum: Drum, mode: Mode) -> F64 {
-  step = drum.tuning.step()
+  step = drum.step()
   var simulation = Engine.vector.at_rest(drum.layout.mask)
   for cell, height in mode.shape { simulation.push(cell, F32(height), step) }
 
@@ -78,7 +78,7 @@ fn fading_of(drum: Drum, mode: Mode) -> F64 {
   }
 
   (early, late) = (x[1] * x[1] - x[0] * x[2], x[4] * x[4] - x[3] * x[5])
-  (early / late).ln() / 2.0 / 2000.0 * F64(sample_rate * drum.tuning.steps_per_sample())
+  (early / late).ln() / 2.0 / 2000.0 * F64(sample_rate * drum.steps_per_sample())
 }
 
 // A square is broad from 51 cells up.
@@ -86,35 +86,36 @@ type Width = Int where 1 <= it <= 64
 
 test "any skin's first tone fades at 0.9 to 1.5 times the rate asked" (
   tuning: Tuning,
+  damping: Damping,
   width: Width,
   height: Width,
   holes: u32?,
 ) {
-  if tuning.damping == 0.0 { return }
+  if damping == 0.0 { return }
 
   var rng = random.new(holes else 0)
   mask =
     Mask.of((x, y) => x <= width and y <= height and (holes is none or y == 1 or rng.below(40) > 0))
   corner = grid.cell_at(1, 1)
-  drum = Drum(Layout { mask, strike: corner, pickup: corner }, tuning, :hard)
+  drum = Drum(Layout { mask, strike: corner, pickup: corner }, tuning, damping, :hard)
   var all_modes = Modes.of(mask)
   first = all_modes.next() else panic("the top row is skin")
-  expect 0.9 <= fading_of(drum, first) / tuning.damping <= 1.5
+  expect 0.9 <= fading_of(drum, first) / damping <= 1.5
 }
 
 test "a first tone fades as asked where a step loses so little that rounding could matter" {
   mask = Mask.of((x, y) => x <= 39 and y <= 25)
   corner = grid.cell_at(1, 1)
   (tension, damping) = (each(8000.0, 20_000.0), each(0.1, 0.124, 0.129))
-  tuning = Tuning { size: 0.1, density: 0.05, tension, damping }
-  drum = Drum(Layout { mask, strike: corner, pickup: corner }, tuning, :hard)
+  tuning = Tuning { size: 0.1, density: 0.05, tension }
+  drum = Drum(Layout { mask, strike: corner, pickup: corner }, tuning, damping, :hard)
   var all_modes = Modes.of(mask)
   first = all_modes.next() else panic("it has cells")
   expect 0.9 <= fading_of(drum, first) / damping <= 1.5
 }
 
 test "a narrow skin's overtones still die sooner than its first tone" {
-  drum = small_drum(Tuning { ..usual, damping: each(0.1, 3.0, 100.0) }, :hard)
+  drum = small_drum(usual, each(0.1, 3.0, 100.0), :hard)
   var all_modes = Modes.of(drum.layout.mask)
   (some(first), some(second)) = (all_modes.next(), all_modes.next()) else panic("it has many cells")
   expect fading_of(drum, second) > 1.2 * fading_of(drum, first)

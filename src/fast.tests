@@ -1,7 +1,7 @@
 import random
 
 import ./grid { Coordinate }
-import ./tuning { Tuning }
+import ./tuning { Fading, Tuning }
 
 // A skin that's moving everywhere, with rim scattered through a box that may be the whole grid.
 fn restless_skin(seed: u32, corners: [Coordinate; 4], step: Step, speed: F32) -> Skin {
@@ -66,7 +66,7 @@ fn expect_same_as_plain(start: Skin, step: Step, pickup: Cell, steps: Size) {
   }
 }
 
-const usual_step = Tuning { size: 0.5, density: 0.26, tension: 2000.0, damping: 3.0 }.step()
+const usual_step = Tuning { size: 0.5, density: 0.26, tension: 2000.0 }.step(:broad(3.0))
 const whole_grid: [Coordinate; 4] = [0, 0, side - 1, side - 1]
 
 type FewSteps = Int where 0 <= it <= 36
@@ -75,12 +75,13 @@ test "any skin matches the plain version bit for bit, and its rim stays still" (
   seed: u32,
   corners: [Coordinate; 4],
   tuning: Tuning,
+  fading: Fading,
   steps: FewSteps,
 ) {
   pickup = grid.cell_at((corners[0] + corners[2]) / 2, (corners[1] + corners[3]) / 2)
   expect_same_as_plain(
-    restless_skin(seed, corners, tuning.step(), 1.0),
-    tuning.step(),
+    restless_skin(seed, corners, tuning.step(fading), 1.0),
+    tuning.step(fading),
     pickup,
     steps,
   )

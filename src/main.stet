@@ -123,7 +123,8 @@ fn build_drum(
   if preview.show { io.print_error(sketch.of(placed)) }
 
   tension = choose_tension(pitch, build, placed)
-  Drum(placed, Tuning { size: build.size, density: build.density, tension, damping }, build.mallet)
+  Build { size, density, mallet } = build
+  Drum(placed, Tuning { size, density, tension }, damping, mallet)
 }
 
 fn choose_tension(pitch: Pitch, build: Build, placed: Layout) -> Tension {

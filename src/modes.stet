@@ -6,7 +6,7 @@ import math
 import random
 import ./grid { Cell, Mask, side }
 import ./laplacian { Factors, Laplacian }
-import ./tuning { Curvature, broad_curvature, least_curvature, most_curvature }
+import ./tuning { least_curvature, most_curvature }
 
 // Bisection stops when the next mode is this many times as far off as the range is wide, or when
 // the range is this small a share of its curvature. That's a twentieth of a millionth in pitch, and
@@ -69,14 +69,9 @@ pub fn first_curvature(mask: Mask) -> F64 {
   first.curvature
 }
 
-// Finding a broad skin's first mode would take as long as its whole sound, so this skips it.
-pub fn narrow_curvature(mask: Mask) -> Curvature? {
-  if first_curvature_at_most(mask) <= broad_curvature { none } else { first_curvature(mask) }
-}
-
 // By Rayleigh's principle, no shape has less curvature than the first mode. This tries a flat one,
 // after enough sweeps of over-relaxation to show that each built-in shape is broad.
-fn first_curvature_at_most(mask: Mask) -> F64 {
+pub fn first_curvature_at_most(mask: Mask) -> F64 {
   var heights = mask.is_skin.map(is_skin => if is_skin { 1.0 } else { 0.0 })
   for _ in 0..20 {
     for cell, is_skin in mask.is_skin {

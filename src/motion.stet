@@ -1,6 +1,6 @@
 // Says what a step does to one cell. Both engines are proved to do just this, bit for bit.
 // The lemmas at the end tie this arithmetic to the conditions for stability in tuning.stet.
-import ./tuning { Step, Tuning, energy_kept, least_curvature, matrix_trace, most_curvature }
+import ./tuning { Fading, Step, Tuning, energy_kept, least_curvature, matrix_trace, most_curvature }
 
 // A cell that's slower than this stops, some 300 dB below the strike. Otherwise a fading drum would
 // end up in subnormal floats, which are many times slower to compute with.
@@ -47,6 +47,7 @@ spec fn velocity_shares(step: Step, curvature: F64) -> Shares {
 // of that sum. This is only about a ripple whose size is at most 1.
 pub proof fn a_step_applies_the_matrix(
   tuning: Tuning,
+  fading: Fading,
   curvature: F64,
   motion: Motion,
   neighbors: F32,
@@ -55,7 +56,7 @@ pub proof fn a_step_applies_the_matrix(
   require motion.pull.abs() <= 1.0, motion.velocity.abs() <= 1.0, neighbors.abs() <= 4.0
   require (F64(neighbors) - (4.0 - curvature) * F64(motion.pull)).abs() <= 5e-7
 
-  spec step = tuning.step()
+  spec step = tuning.step(fading)
   spec next = motion.next(neighbors, step)
   claim velocity_shares(step, curvature).give(next.velocity, motion)
   claim pull_shares(step, curvature).give(next.pull, motion)
@@ -73,10 +74,10 @@ proof fn pull_follows_the_matrix(step: Step, curvature: F64, motion: Motion, nei
 }
 
 // The margin is only for the rounding in these claims.
-pub proof fn the_matrix_is_the_stable_one(tuning: Tuning, curvature: F64) {
+pub proof fn the_matrix_is_the_stable_one(tuning: Tuning, fading: Fading, curvature: F64) {
   require least_curvature <= curvature <= most_curvature
 
-  spec step = tuning.step()
+  spec step = tuning.step(fading)
   spec top = pull_shares(step, curvature)
   spec bottom = velocity_shares(step, curvature)
   spec determinant = top.of_pull * bottom.of_velocity - top.of_velocity * bottom.of_pull

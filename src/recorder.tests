@@ -2,21 +2,21 @@ import ./drum { peak, small_drum, usual }
 import ./grid { Mask }
 import ./layout { Layout }
 import ./mallet { Mallet }
-import ./tuning { Tuning, sample_rate }
+import ./tuning { Damping, Tuning, sample_rate }
 
 test "both engines record the same samples, at one step per sample and at two" {
-  drum = small_drum(Tuning { ..usual, tension: each(2000.0, 5000.0) }, :hard)
+  drum = small_drum(Tuning { ..usual, tension: each(2000.0, 5000.0) }, 3.0, :hard)
   expect record(drum, 100, :vector) == record(drum, 100, :plain)
 }
 
 test "a shorter recording is the start of a longer one" {
-  drum = small_drum(usual, :hard)
+  drum = small_drum(usual, 3.0, :hard)
   count = each(0, 10, samples_per_batch + 1)
   expect record(drum, count, :vector) == record(drum, samples_per_batch + 20, :vector)[..count]
 }
 
 test "a tape has the same sound as a list of samples" {
-  drum = small_drum(Tuning { ..usual, tension: 5000.0, damping: 30.0 }, :hard)
+  drum = small_drum(Tuning { ..usual, tension: 5000.0 }, 30.0, :hard)
   file = record_on_tape(drum, samples_per_batch + 20, :vector).file()
   expect file == wav.encode(record(drum, samples_per_batch + 20, :vector))
 }
@@ -25,7 +25,7 @@ type HeavyDamping = F64 where 60.0 <= it <= 100.0
 
 // A neck leads from a room of 6 × 6 cells to a smaller one.
 test "a drum that has died away stops, and has the file that it would have had anyway" (
-  settings: Tuning,
+  tuning: Tuning,
   damping: HeavyDamping,
   mallet: Mallet,
   is_far: Bool,
@@ -33,7 +33,7 @@ test "a drum that has died away stops, and has the file that it would have had a
   mask = Mask.of((x, y) => y <= 6 and (x <= 6 or (x <= 10 and y == 3) or 10 < x <= 14))
   strike = grid.cell_at(3, 4)
   layout = Layout { mask, strike, pickup: if is_far { grid.cell_at(12, 3) } else { strike } }
-  drum = Drum(layout, Tuning { ..settings, damping }, mallet)
+  drum = Drum(layout, tuning, damping, mallet)
   var stage = Stage.first(drum, :vector, wav.max_samples), samples = List<F32>()
   while stage is not :died_away {
     expect samples.size < sample_rate
@@ -49,6 +49,7 @@ type Spot = Int where 1 <= it <= 30
 
 test "a recording is silent if it ends a cell before the wave could come, and not a cell after" (
   tuning: Tuning,
+  damping: Damping,
   mallet: Mallet,
   strike: (Spot, Spot),
   pickup: (Spot, Spot),
@@ -59,7 +60,7 @@ test "a recording is silent if it ends a cell before the wave could come, and no
     pickup: grid.cell_at(pickup.0, pickup.1),
   }
 
-  drum = Drum(layout, tuning, mallet)
+  drum = Drum(layout, tuning, damping, mallet)
   cell_width = tuning.size / 127.0
   meters = F64(pickup.0 - strike.0).hypot(F64(pickup.1 - strike.1)) * cell_width - mallet.radius
   samples_per_meter = 44_100.0 / (tuning.tension / tuning.density).sqrt()

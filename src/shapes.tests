@@ -1,6 +1,7 @@
 import ./drawing
 import ./layout
 import ./modes
+import ./tuning
 
 // The rim runs through the outermost characters that the formula covers, so the skin has all of the
 // characters inside it, and about half of each one on it.
@@ -34,5 +35,5 @@ test "each shape fits in 80 columns" {
 
 test "each shape is known to be broad, without a search for its first mode" {
   mask = layout.lay_out(drawing.trace_outline(each(Shape.all).drawing()), none, none).mask
-  expect modes.narrow_curvature(mask) is none
+  expect modes.first_curvature_at_most(mask) <= tuning.broad_curvature
 }

@@ -30,7 +30,7 @@ pub fn Peaks.add(edit self, batch: [F32]) {
 // looking at the whole skin after a batch that doesn't show. The mallet has to have left.
 pub fn has_died_away(drum: Drum, simulation: Simulation, peaks: Peaks) -> Bool {
   faintest = max(wav.faintest_beside(peaks.overall), least_top_speed)
-  drum.tuning.damping > 0.0
+  drum.fading.damping() > 0.0
     and F64(peaks.latest) < faintest
-    and simulation.plain_skin().top_speed(drum.tuning.step()) < faintest
+    and simulation.plain_skin().top_speed(drum.step()) < faintest
 }

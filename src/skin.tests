@@ -1,6 +1,6 @@
 import math { pi }
 import random
-import ./tuning { Tuning }
+import ./tuning { Fading, Tuning }
 
 // A square of skin whose rim is at 0 and at `width`.
 fn square(width: Int) -> Skin { Skin.at_rest(Mask.of((x, y) => x < width and y < width)) }
@@ -28,7 +28,7 @@ test "a push on the rim does nothing" {
 
 test "a square's lowest mode follows the wave equation's exact solution" {
   // The square is 40 cells of 1 cm, and its waves go at 100 m/s.
-  step = Tuning { size: 1.27, density: 0.26, tension: 2600.0, damping: 10.0 }.step()
+  step = Tuning { size: 1.27, density: 0.26, tension: 2600.0 }.step(:broad(10.0))
   var skin = square(40)
   for y in 1..40 {
     for x in 1..40 {
@@ -79,11 +79,12 @@ fn bulge(values: [F64], cell: Cell) -> F64 {
 // A checkerboard is the first ripple to blow up, and a mallet hardly stirs it.
 test "no step adds energy to a full-size skin, whatever its tuning, holes and motion" (
   tuning: Tuning,
+  fading: Fading,
   seed: u32,
   has_holes: Bool,
   is_checkered: Bool,
 ) {
-  step = tuning.step()
+  step = tuning.step(fading)
   var rng = random.new(seed)
   var skin = Skin.at_rest(Mask.of((_, _) => not has_holes or rng.below(8) > 0))
   for cell in 0..cell_count {
@@ -97,7 +98,7 @@ test "no step adds energy to a full-size skin, whatever its tuning, holes and mo
     skin.advance(step)
     has = energy(skin, step)
     expect has <= had * 1.00001
-    expect if tuning.damping == 0.0 { has >= had * 0.99999 } else { true }
+    expect if fading.damping() == 0.0 { has >= had * 0.99999 } else { true }
 
     // So the velocities have a limit too.
     expect skin.velocity.sum(velocity => F64(velocity) * F64(velocity)) <= 60.0 * has

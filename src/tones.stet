@@ -13,6 +13,7 @@ pub type Count = Int where 1 <= it <= 40, "has to be from 1 to 40"
 pub data Tone { hertz: F64, amplitude: F64 }
 
 pub fn of(drum: Drum, count: Count) -> List<Tone> {
+  require drum.fading is :undamped
   claim result.size <= count and every tone in result { tone.hertz < pitch_limit }
 
   joined(separate_tones(drum, count)).first_items(count).filter(tone => tone.hertz < pitch_limit)
@@ -50,7 +51,7 @@ fn amplitude_of(drum: Drum, mode: Mode) -> F64 {
 
   // A push sets the velocity half a step before its crest, and a sample is the mean of its steps.
   crest = impulse / (turn / 2.0).cos()
-  steps = F64(drum.tuning.steps_per_sample())
+  steps = F64(drum.steps_per_sample())
   sampled = crest * (steps * turn / 2.0).sin() / (steps * (turn / 2.0).sin())
   sampled * drum.patch().sum(((cell, share)) => share * mode.shape[cell])
     * mode.shape[drum.layout.pickup]

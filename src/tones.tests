@@ -8,8 +8,8 @@ import ./tuning { Density, Meters, Tension, Tuning, sample_rate }
 import ./wav
 
 fn slack_drum(mask: Mask, strike: Cell, pickup: Cell) -> Drum {
-  tuning = Tuning { size: 2.0, density: 0.26, tension: 100.0, damping: 0.0 }
-  Drum(Layout { mask, strike, pickup }, tuning, :hard)
+  tuning = Tuning { size: 2.0, density: 0.26, tension: 100.0 }
+  Drum(Layout { mask, strike, pickup }, tuning, 0.0, :hard)
 }
 
 // A mode that's missing, made up, out of tune or too loud would leave a difference.
@@ -23,13 +23,13 @@ test "all of a skin's tones add up to its sound" (
   var rng = random.new(seed)
   mask = Mask.of((x, y) => x <= 6 and y <= 4 and (y == 2 or rng.below(4) > 0))
   (strike, pickup) = (grid.cell_at(1 + rng.below(6), 2), grid.cell_at(1 + rng.below(6), 2))
-  tuning = Tuning { size, density, tension, damping: 0.0 }
-  drum = Drum(Layout { mask, strike, pickup }, tuning, mallet)
+  tuning = Tuning { size, density, tension }
+  drum = Drum(Layout { mask, strike, pickup }, tuning, 0.0, mallet)
   tones = separate_tones(drum, 40)
 
   // Each mode's velocity has a crest when the mallet is halfway through its push.
   contact = mallet.contact.micros() * sample_rate / 1_000_000
-  steps = F64(tuning.steps_per_sample())
+  steps = F64(drum.steps_per_sample())
 
   // A recording is silent unless it lasts until the wave has come, which is from under 6 cells
   // away.
@@ -74,7 +74,7 @@ test "a tiny skin has only as many tones as cells, and none that's too high for 
   cell = grid.cell_at(1, 1)
   layout = Layout { mask: Mask.of((x, y) => x <= 3 and y == 1), strike: cell, pickup: cell }
   (size, count) = each((2.0, 3), (0.15, 1), (0.1, 0))
-  drum = Drum(layout, Tuning { size, density: 0.26, tension: 2000.0, damping: 0.0 }, :hard)
+  drum = Drum(layout, Tuning { size, density: 0.26, tension: 2000.0 }, 0.0, :hard)
   expect of(drum, 8).size == count
 }
 

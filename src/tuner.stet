@@ -82,11 +82,11 @@ fn nearest_tension(hertz: F64, curvature: F64, size: Meters, density: Density) -
 fn tension_of(tenths: Tenths) -> Tension { F64(tenths) / 10.0 }
 
 fn pitch_at(tenths: Tenths, curvature: F64, size: Meters, density: Density) -> F64 {
-  Tuning { size, density, tension: tension_of(tenths), damping: 0.0 }.hertz_of(curvature)
+  Tuning { size, density, tension: tension_of(tenths) }.hertz_of(curvature)
 }
 
 spec fn pitch_with(tension: Tension, curvature: F64, size: Meters, density: Density) -> F64 {
-  Tuning { size, density, tension, damping: 0.0 }.hertz_of(curvature)
+  Tuning { size, density, tension }.hertz_of(curvature)
 }
 
 spec fn is_nearer(pitch: F64, other: F64, hertz: F64) -> Bool {

@@ -17,7 +17,7 @@ test "any note between the slackest and the tightest pitch is met within a cent"
   )
   hertz = min(low * (high / low).pow(share), high)
   tension = nearest_tension(hertz, curvature, size, density)
-  pitch = Tuning { size, density, tension, damping: 0.0 }.hertz_of(curvature)
+  pitch = Tuning { size, density, tension }.hertz_of(curvature)
   expect (1200.0 * (pitch / hertz).log2()).abs() < 1.0
 }
 

@@ -44,12 +44,33 @@ pub type StepsPerSample = Int where 1 <= it <= max_steps_per_sample
 
 pub type Curvature = F64 where least_curvature <= it <= most_curvature
 
-pub data Tuning {
-  size: Meters,
-  density: Density,
-  tension: Tension,
-  damping: Damping,
-  narrow_curvature: Curvature? = none,  // That of the skin's first mode, if it may not be broad.
+// The settings that give a skin its pitch.
+pub data Tuning { size: Meters, density: Density, tension: Tension }
+
+// A damping, fitted to the skin that it's for.
+pub type Fading =
+  | undamped
+  | broad(Damping)  // The skin's first mode has no more than `broad_curvature`.
+  | narrow(Damping, first_curvature: Curvature)  // It may have more, so it has been found.
+
+pub fn Fading.damping(self) -> Damping {
+  match self {
+    :undamped => 0.0
+    :broad(damping) | :narrow(damping, _) => damping
+  }
+}
+
+// The range that the curvature of the skin's first mode is known to be in.
+spec fn Fading.least_first_curvature(self) -> F64 {
+  if self is :narrow(_, curvature) { curvature } else { least_curvature }
+}
+
+spec fn Fading.most_first_curvature(self) -> F64 {
+  match self {
+    :undamped => most_curvature
+    :broad(_) => broad_curvature
+    :narrow(_, curvature) => curvature
+  }
 }
 
 // The coefficients of one time step, with lengths in cells and times in steps.
@@ -80,50 +101,52 @@ spec fn is_stable(step: Step, curvature: F64) -> Bool {
   -1.0 < energy_kept(step, curvature) <= 1.0 and trace.abs() < 1.0 + energy_kept(step, curvature)
 }
 
-pub proof fn no_ripple_grows(tuning: Tuning, curvature: F64) {
+pub proof fn no_ripple_grows(tuning: Tuning, fading: Fading, curvature: F64) {
   require least_curvature <= curvature <= most_curvature
-  claim is_stable(tuning.step(), curvature)
+  claim is_stable(tuning.step(fading), curvature) by { cases fading }
 }
 
-pub proof fn every_damped_ripple_shrinks(tuning: Tuning, curvature: F64) {
-  require least_curvature <= curvature <= most_curvature, tuning.damping > 0.0
-  claim energy_kept(tuning.step(), curvature) < 1.0
+pub proof fn every_damped_ripple_shrinks(tuning: Tuning, fading: Fading, curvature: F64) {
+  require least_curvature <= curvature <= most_curvature, fading.damping() > 0.0
+  claim energy_kept(tuning.step(fading), curvature) < 1.0
 }
 
 // Energy should fall at the rate 2σ or faster, and rounding the coefficients leaves 90% of that.
-pub proof fn damping_survives_rounding(tuning: Tuning, curvature: F64) {
-  require (tuning.narrow_curvature else least_curvature) <= curvature <= most_curvature
-  claim (1.0 - energy_kept(tuning.step(), curvature)) * F64(sample_rate * tuning.steps_per_sample())
-    >= 0.9 * 2.0 * tuning.damping
+pub proof fn damping_survives_rounding(tuning: Tuning, fading: Fading, curvature: F64) {
+  require fading.least_first_curvature() <= curvature <= most_curvature
+  claim (1.0 - energy_kept(tuning.step(fading), curvature))
+      * F64(sample_rate * tuning.steps_per_sample(fading))
+    >= 0.9 * 2.0 * fading.damping()
 
-  if tuning.damping > 0.0 {
-    steps = tuning.steps_per_sample()
-    loss = tuning.loss() / F64(steps)
+  if fading.damping() > 0.0 {
+    steps = tuning.steps_per_sample(fading)
+    loss = fading.loss() / F64(steps)
     a_loss_survives_rounding(loss)
 
     // The friction makes up the rest, even for the longest ripple.
-    prove F64(tuning.step().friction) * curvature >= 0.0453 * loss
+    prove F64(tuning.step(fading).friction) * curvature >= 0.0453 * loss
 
     // Together they take 0.855 + 0.0453 of the loss, which is just over nine tenths.
-    prove 1.0 - energy_kept(tuning.step(), curvature) >= 0.9002 * loss
-    prove loss * F64(sample_rate * steps) >= 1.9999 * tuning.damping
+    prove 1.0 - energy_kept(tuning.step(fading), curvature) >= 0.9002 * loss
+    prove loss * F64(sample_rate * steps) >= 1.9999 * fading.damping()
   }
 }
 
 // Nor may the first tone fade much faster than that. The rest of the way to 1.5 is for the
 // difference between a step's loss and its logarithm.
-pub proof fn first_tone_lasts(tuning: Tuning, curvature: F64) {
-  require least_curvature <= curvature <= (tuning.narrow_curvature else broad_curvature)
-  claim (1.0 - energy_kept(tuning.step(), curvature)) * F64(sample_rate * tuning.steps_per_sample())
-    <= 1.49 * 2.0 * tuning.damping
+pub proof fn first_tone_lasts(tuning: Tuning, fading: Fading, curvature: F64) {
+  require least_curvature <= curvature <= fading.most_first_curvature()
+  claim (1.0 - energy_kept(tuning.step(fading), curvature))
+      * F64(sample_rate * tuning.steps_per_sample(fading))
+    <= 1.49 * 2.0 * fading.damping()
 
-  if tuning.damping > 0.0 {
-    steps = tuning.steps_per_sample()
-    loss = tuning.loss() / F64(steps)
+  if fading.damping() > 0.0 {
+    steps = tuning.steps_per_sample(fading)
+    loss = fading.loss() / F64(steps)
     a_loss_survives_rounding(loss)
-    prove F64(tuning.step().friction) * curvature <= 0.334 * loss
-    prove 1.0 - energy_kept(tuning.step(), curvature) <= 1.485 * loss
-    prove loss * F64(sample_rate * steps) <= 2.0001 * tuning.damping
+    prove F64(tuning.step(fading).friction) * curvature <= 0.334 * loss
+    prove 1.0 - energy_kept(tuning.step(fading), curvature) <= 1.485 * loss
+    prove loss * F64(sample_rate * steps) <= 2.0001 * fading.damping()
   }
 }
 
@@ -145,38 +168,43 @@ fn Tuning.stiffness(self) -> F64 {
   @tension * cells_per_meter * cells_per_meter / (@density * F64(sample_rate * sample_rate))
 }
 
-fn Tuning.loss(self) -> F64 { 2.0 * @damping / F64(sample_rate) }
+fn Fading.loss(self) -> F64 { 2.0 * @damping() / F64(sample_rate) }
 
-fn Tuning.friction(self) -> F64 {
-  @loss() / max(ripple_wavenumber * ripple_wavenumber, 3.0 * (@narrow_curvature else 0.0))
+fn Fading.friction(self) -> F64 {
+  broad_square = ripple_wavenumber * ripple_wavenumber
+  match self {
+    :undamped => 0.0
+    :broad(_) => @loss() / broad_square
+    :narrow(_, curvature) => @loss() / max(broad_square, 3.0 * curvature)
+  }
 }
 
-fn Tuning.load(self, steps: StepsPerSample) -> F64 {
-  @stiffness() / F64(steps * steps) + 2.0 * @friction() / F64(steps)
+fn Tuning.load(self, fading: Fading, steps: StepsPerSample) -> F64 {
+  @stiffness() / F64(steps * steps) + 2.0 * fading.friction() / F64(steps)
 }
 
 // Returns the fewest steps that a sample can be cut into with the simulation still stable.
-pub fn Tuning.steps_per_sample(self) -> StepsPerSample {
-  claim @load(result) <= max_load
+pub fn Tuning.steps_per_sample(self, fading: Fading) -> StepsPerSample {
+  claim @load(fading, result) <= max_load
 
   for steps in 1..max_steps_per_sample {
-    if @load(steps) <= max_load { return steps }
+    if @load(fading, steps) <= max_load { return steps }
   }
 
   max_steps_per_sample
 }
 
-pub fn Tuning.step(self) -> Step {
+pub fn Tuning.step(self, fading: Fading) -> Step {
   claim never panics
   claim 0.99 <= result.retention <= 1.0
   claim 0.0 <= result.friction <= 0.25 and 0.0 <= result.coupling <= 0.5
 
-  steps = @steps_per_sample()
-  friction = @friction() / F64(steps)
+  steps = @steps_per_sample(fading)
+  friction = fading.friction() / F64(steps)
   stiffness = @stiffness() / F64(steps * steps)
   prove 0.0 <= friction <= 1.0 and 0.0 <= stiffness <= 100.0
   Step {
-    retention: F32(1.0 - @loss() / F64(steps)),
+    retention: F32(1.0 - fading.loss() / F64(steps)),
     friction: F32(friction),
     coupling: F32(friction + stiffness),
   }
@@ -185,11 +213,9 @@ pub fn Tuning.step(self) -> Step {
 // The angle that a mode turns through in one step, if the skin is undamped. Its matrix then has a
 // determinant of 1, and a trace of twice this angle's cosine.
 pub fn Tuning.turn_of(self, curvature: F64) -> F64 {
-  require @damping == 0.0
-
-  2.0 * ((F64(@step().coupling) * curvature).sqrt() / 2.0).asin()
+  2.0 * ((F64(@step(:undamped).coupling) * curvature).sqrt() / 2.0).asin()
 }
 
 pub fn Tuning.hertz_of(self, curvature: F64) -> F64 {
-  @turn_of(curvature) / tau * F64(sample_rate * @steps_per_sample())
+  @turn_of(curvature) / tau * F64(sample_rate * @steps_per_sample(:undamped))
 }

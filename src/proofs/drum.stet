@@ -14,11 +14,11 @@ pub spec data Score {
 pub spec fn Drum.score(self) -> Score {
   Score {
     layout: @layout,
-    step: @tuning.step(),
-    steps_per_sample: @tuning.steps_per_sample(),
+    step: @step(),
+    steps_per_sample: @steps_per_sample(),
     contact_steps: @contact_steps(),
     patch: @patch(),
-    is_damped: @tuning.damping > 0.0,
+    is_damped: @fading.damping() > 0.0,
   }
 }
 
