@@ -69,13 +69,22 @@ pub fn first_curvature(mask: Mask) -> F64 {
   first.curvature
 }
 
+// Taking a quarter of its bulge off a cell levels it with its neighbors. A sweep goes this many
+// times as far, which smooths a shape sooner, so long as it's under 2.
+const over_relaxation = 1.8
+
+// This is enough to show that each built-in shape is broad.
+const sweeps = 20
+
 // By Rayleigh's principle, no shape has less curvature than the first mode. This tries a flat one,
-// after enough sweeps of over-relaxation to show that each built-in shape is broad.
+// once it's been smoothed. The two constants above only decide how close that comes.
 pub fn first_curvature_at_most(mask: Mask) -> F64 {
   var heights = mask.is_skin.map(is_skin => if is_skin { 1.0 } else { 0.0 })
-  for _ in 0..20 {
+  for _ in 0..sweeps {
     for cell, is_skin in mask.is_skin {
-      if is_skin { heights[cell] -= 0.45 * bulge_at(heights, cell) }
+      if is_skin {
+        heights[cell] -= over_relaxation / 4.0 * bulge_at(heights, cell)
+      }
     }
   }
 

@@ -82,8 +82,15 @@ fn Skin.force_on(self, cell: Cell) -> F32 {
   @pull[cell].mul_add(-4.0, neighbors)
 }
 
-// No cell will ever be faster than this, if the skin is left alone. Steps don't add energy, and at
-// the most load that tuning.stet allows, the velocities' squares add up to at most 57 times it.
+// The squares of a skin's velocities never add up to more than this many times its energy.
+//
+// Call that sum S. `top_speed` adds up S and the energy of the stretch. What no step can raise is
+// that total less S * (loss / 2 + k * load / 4), where k is the velocities' curvature. Since k is
+// at most 8, that leaves at least S * (1 - loss / 2 - 2 * load). At the most damping and the most
+// load, that's S * (1 - 0.0023 - 0.98), or S / 56.4. The rest of the way to 60 is for rounding.
+const most_squares_per_energy = 60.0
+
+// No cell will ever be faster than this, if the skin is left alone.
 pub fn Skin.top_speed(self, step: Step) -> F64 {
   friction = F64(step.friction)
   stiffness = F64(step.coupling) - friction
@@ -101,7 +108,7 @@ pub fn Skin.top_speed(self, step: Step) -> F64 {
     energy += speed * speed + (across * across + down * down) / stiffness
   }
 
-  (60.0 * energy).sqrt()
+  (most_squares_per_energy * energy).sqrt()
 }
 
 // The rest of this file says what becomes of a whole skin, for both engines' claims to use.

@@ -76,6 +76,13 @@ fn bulge(values: [F64], cell: Cell) -> F64 {
     - values[cell + side]
 }
 
+test "the top speed leaves a twentieth for rounding, at the most damping and the most load" {
+  loss = 2.0 * 100.0 / F64(tuning.sample_rate)
+  squares_per_energy = 1.0 / (1.0 - loss / 2.0 - tuning.most_curvature * tuning.max_load / 4.0)
+  expect squares_per_energy.is_near(56.4, 0.05)
+  expect most_squares_per_energy >= 1.05 * squares_per_energy
+}
+
 // A checkerboard is the first ripple to blow up, and a mallet hardly stirs it.
 test "no step adds energy to a full-size skin, whatever its tuning, holes and motion" (
   tuning: Tuning,

@@ -5,7 +5,8 @@
 //     u'' = c² ∇²u - 2σ u' + (2σ / κ²) ∇²u'
 //
 // c is the speed of a wave, and σ is the damping. The last term makes ripples that are shorter than
-// 2π / κ die sooner than long ones, as they do on a real drum.
+// 2π / κ die sooner than long ones, as they do on a real drum. A mode whose curvature is k fades at
+// the rate σ (1 + k / κ²).
 import math { tau }
 import ./grid
 
@@ -14,19 +15,23 @@ pub const sample_rate = 44_100
 // A sound can only hold the pitches under this, in hertz.
 pub const pitch_limit = F64(sample_rate) / 2.0
 
-// κ on a broad skin, in radians per cell. A ripple that's a third as long as the drawing dies twice
-// as fast as σ says.
+// κ on a broad skin, in radians per cell. A ripple that fits across the drawing three times dies
+// twice as fast as σ says.
 const ripple_wavenumber = 3.0 * tau / F64(grid.side - 1)
 
-// A skin is broad if its first mode has no more curvature than this, and so dies at most a third
-// faster than σ says. The built-in shapes all are. On a narrow skin, κ grows to keep it at a third.
-pub const broad_curvature = ripple_wavenumber * ripple_wavenumber / 3.0
+// κ² is at least this many times the curvature of a skin's first mode. So the first tone fades at
+// no more than σ (1 + 1/3), which is a third faster than σ says.
+const first_mode_margin = 3.0
+
+// A skin is broad if `ripple_wavenumber` leaves it that margin, as it does each built-in shape. On
+// a narrow skin, κ grows to keep the margin.
+pub const broad_curvature = ripple_wavenumber * ripple_wavenumber / first_mode_margin
 
 // The most stiffness + 2 * friction that a step may have. The simulation blows up near 0.5.
-const max_load = 0.49
+pub const max_load = 0.49
 
 // The smallest, lightest and tightest drum needs 27.
-const max_steps_per_sample = 27
+pub const max_steps_per_sample = 27
 
 // The longer side of the drawing, in meters.
 pub type Meters = F64 where 0.1 <= it <= 2.0, "has to be from 0.1 to 2 meters"
@@ -123,7 +128,8 @@ pub proof fn damping_survives_rounding(tuning: Tuning, fading: Fading, curvature
     loss = fading.loss() / F64(steps)
     a_loss_survives_rounding(loss)
 
-    // The friction makes up the rest, even for the longest ripple.
+    // The friction makes up the rest, even for the longest ripple. There k / κ² is least, at
+    // least_curvature / ripple_wavenumber², which is just over 0.0453.
     prove F64(tuning.step(fading).friction) * curvature >= 0.0453 * loss
 
     // Together they take 0.855 + 0.0453 of the loss, which is just over nine tenths.
@@ -144,6 +150,8 @@ pub proof fn first_tone_lasts(tuning: Tuning, fading: Fading, curvature: F64) {
     steps = tuning.steps_per_sample(fading)
     loss = fading.loss() / F64(steps)
     a_loss_survives_rounding(loss)
+
+    // The friction adds at most 1 / first_mode_margin to the loss, which may have rounded to 1.15.
     prove F64(tuning.step(fading).friction) * curvature <= 0.334 * loss
     prove 1.0 - energy_kept(tuning.step(fading), curvature) <= 1.485 * loss
     prove loss * F64(sample_rate * steps) <= 2.0001 * fading.damping()
@@ -170,12 +178,13 @@ fn Tuning.stiffness(self) -> F64 {
 
 fn Fading.loss(self) -> F64 { 2.0 * @damping() / F64(sample_rate) }
 
+// This is 2σ / κ².
 fn Fading.friction(self) -> F64 {
   broad_square = ripple_wavenumber * ripple_wavenumber
   match self {
     :undamped => 0.0
     :broad(_) => @loss() / broad_square
-    :narrow(_, curvature) => @loss() / max(broad_square, 3.0 * curvature)
+    :narrow(_, curvature) => @loss() / max(broad_square, first_mode_margin * curvature)
   }
 }
 

@@ -82,7 +82,7 @@ proof fn sample_is_in_batch(
 ) {
   spec steps = score.steps_per_sample
 
-  require 1 <= steps <= 27,
+  require 1 <= steps <= tuning.max_steps_per_sample,
     0 <= at < count,
     heard.size == count * steps,
     score.has_run(skin, heard, done * steps)
