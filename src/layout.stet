@@ -94,55 +94,6 @@ pub fn lay_out(outline: Outline, strike: Point?, pickup: Point?) -> Layout {
   Layout { mask: Mask { is_skin }, strike: strike_cell, pickup: pickup_cell }
 }
 
-// Whether the drawing has lines that suggest that this isn't the skin that was meant, or its size.
-pub fn Layout.has_stray_lines(self, outline: Outline) -> Bool {
-  @has_loose_lines(outline) or @is_in_broken_rim(outline)
-}
-
-// Whether some group of lines that touch, at a side or a corner, nowhere borders the skin.
-fn Layout.has_loose_lines(self, outline: Outline) -> Bool {
-  var is_stray = copy outline.is_line, rim = List<Cell>()
-  for cell, is_line in outline.is_line {
-    if is_line and neighbors_of(cell).any(neighbor => @mask.is_skin[neighbor]) { rim.push(cell) }
-  }
-
-  while rim.pop() is some(cell) {
-    if not is_stray[cell] { continue }
-
-    is_stray[cell] = false
-    (column, row) = (grid.column_of(cell), grid.row_of(cell))
-    for y in max(row - 1, 0)..=min(row + 1, side - 1) {
-      for x in max(column - 1, 0)..=min(column + 1, side - 1) {
-        if is_stray[grid.cell_at(x, y)] { rim.push(grid.cell_at(x, y)) }
-      }
-    }
-  }
-
-  is_stray.has(true)
-}
-
-// An outer rim with a gap may touch the hole that's heard, and then it isn't loose. But it still
-// stands on both sides of the strike, along its row or its column, with the outside in between.
-fn Layout.is_in_broken_rim(self, outline: Outline) -> Bool {
-  row = List.filled_by(side, x => grid.cell_at(x, grid.row_of(@strike)))
-  column = List.filled_by(side, y => grid.cell_at(grid.column_of(@strike), y))
-  [row, column].any(path => @is_fenced(path, outline) and @is_fenced(path.reversed(), outline))
-}
-
-// Whether a path meets a line, and then the outside again, before it first gets to the skin.
-fn Layout.is_fenced(self, path: [Cell], outline: Outline) -> Bool {
-  var has_met_line = false, is_seen = copy outline.is_line
-  for cell in path {
-    if @mask.is_skin[cell] { break }
-    if outline.is_line[cell] { has_met_line = true }
-    if has_met_line and not is_seen[cell] and not is_enclosed(flood(outline, cell, edit is_seen)) {
-      return true
-    }
-  }
-
-  false
-}
-
 fn Point.cell_in(self, outline: Outline) -> Cell {
   grid.cell_at(percent_of(@across, outline.right), percent_of(@down, outline.bottom))
 }
@@ -152,10 +103,10 @@ fn percent_of(percent: Percent, whole: Int) -> Int {
 }
 
 // A cell, in a quarter of the memory.
-type StoredCell = u16 where it < cell_count
+pub type StoredCell = u16 where it < cell_count
 
 // Marks the cells that a wave could reach from `start` without crossing a line, and lists them.
-fn flood(outline: Outline, start: Cell, edit is_reached: [Bool]) -> List<StoredCell> {
+pub fn flood(outline: Outline, start: Cell, edit is_reached: [Bool]) -> List<StoredCell> {
   require is_reached.size == cell_count
   claim is_reached[start]
   claim every cell in result { is_reached[cell] }
@@ -193,7 +144,7 @@ spec fn are_seen(cells: [Cell], outline: Outline, is_reached: [Bool]) -> Bool {
 }
 
 // A cell on the border stands in for each neighbor that it lacks.
-fn neighbors_of(cell: Cell) -> [Cell; 4] {
+pub fn neighbors_of(cell: Cell) -> [Cell; 4] {
   [
     if grid.column_of(cell) > 0 { cell - 1 } else { cell },
     if grid.column_of(cell) < side - 1 { cell + 1 } else { cell },
@@ -202,7 +153,7 @@ fn neighbors_of(cell: Cell) -> [Cell; 4] {
   ]
 }
 
-fn is_enclosed(area: [StoredCell]) -> Bool { not area.any(cell => grid.is_on_border(cell)) }
+pub fn is_enclosed(area: [StoredCell]) -> Bool { not area.any(cell => grid.is_on_border(cell)) }
 
 fn largest_area(outline: Outline) -> List<StoredCell> {
   var largest = List<StoredCell>(), is_seen = copy outline.is_line

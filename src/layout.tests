@@ -1,15 +1,15 @@
-fn point(across: Percent, down: Percent) -> Point { Point { across, down } }
+pub fn point(across: Percent, down: Percent) -> Point { Point { across, down } }
 
-fn layout_of(text: Str, strike: Point? = none, pickup: Point? = none) -> Layout {
+pub fn layout_of(text: Str, strike: Point? = none, pickup: Point? = none) -> Layout {
   lay_out(drawing.trace_outline(text), strike, pickup)
 }
 
 fn Layout.area(self) -> Int { @mask.is_skin.count(is_skin => is_skin) }
 
-const square = "+---+\n|   |\n+---+"
+pub const square = "+---+\n|   |\n+---+"
 const two_rooms = "+-+-----+\n| |     |\n+-+-----+"
 
-const frame = """
+pub const frame = """
   #########
   #       #
   # ##### #
@@ -143,21 +143,4 @@ test "the skin covers the blanks of the room that's struck, and stops at the mar
     (across, down) = (F64(grid.column_of(cell)) / 12.7 - 1.0, F64(grid.row_of(cell)) / 25.4 - 1.0)
     expect room.any(((x, y)) => (across - F64(x)).abs() < 1.0 and (down - F64(y)).abs() < 1.0)
   }
-}
-
-test "marks are stray if they stand apart or are a broken rim, but not as a hole, tail or room" {
-  (text, strike, has_strays) = each(
-    ("{square}\n\nlid", point(50.0, 25.0), true),
-    (frame, point(50.0, 50.0), true),
-    ("### ###\n#     #\n# ### #\n# # # #\n#######", point(50.0, 75.0), true),
-    ("#####\n#   #\n### #\n# #\n### #\n#   #\n#####", point(25.0, 50.0), true),
-    ("#######\n#     #\n# ### #\n# # # #\n#######", point(50.0, 75.0), false),
-    (frame, point(12.0, 50.0), false),
-    ("#########\n#   #\n#####", point(25.0, 50.0), false),
-    ("#####\n#   #\n#####\n     #", point(25.0, 30.0), false),
-    ("#######\n# # # #\n#######", point(50.0, 50.0), false),
-    ("#######\n#######\n### ###\n#######\n#######", point(50.0, 50.0), false),
-  )
-
-  expect layout_of(text, strike).has_stray_lines(drawing.trace_outline(text)) == has_strays
 }

@@ -11,13 +11,11 @@ import ./drum { Drum }
 import ./layout { Layout }
 import ./recorder
 import ./sketch
+import ./strays
 import ./tones
 import ./tuner
 import ./tuning { Damping, Tension, Tuning, sample_rate }
 import ./wav
-
-const stray_marks_warning = "drum: some marks aren't part of this skin's rim, but they still count "
-  + "toward --size. --show sketches the skin"
 
 table Exit    | code: u8 {
   bad_drawing | 1
@@ -119,7 +117,7 @@ fn build_drum(
     fail Failure { exit: :bad_drawing, message: "{e}" }
   }
 
-  if placed.has_stray_lines(outline) { io.print_error(stray_marks_warning) }
+  if strays.are_in(outline, placed) { io.print_error("drum: {strays.warning}") }
   if preview.show { io.print_error(sketch.of(placed)) }
 
   tension = choose_tension(pitch, build, placed)
