@@ -1,3 +1,5 @@
+import ./places { spread }
+
 pub fn point(across: Percent, down: Percent) -> Point { Point { across, down } }
 
 pub fn layout_of(text: Str, strike: Point? = none, pickup: Point? = none) -> Layout {
@@ -104,19 +106,6 @@ test "a scribble has a skin just if it encloses a blank, and lines are all aroun
   }
 }
 
-// The blanks that can be reached from one, along rows and columns of characters.
-fn room_around(marks: [[Bool; 7]; 4], start: (Int, Int)) -> List<(Int, Int)> {
-  var room: List<(Int, Int)> = [start], next = 0
-  while room.get(next) is some((x, y)) {
-    next += 1
-    for (column, row) in [(x - 1, y), (x + 1, y), (x, y - 1), (x, y + 1)] {
-      if marks.get(row)?.get(column) == false { _ = room.push_unique((column, row)) }
-    }
-  }
-
-  room
-}
-
 // A frame makes the drawing square, and so puts each character at a known place on the grid.
 test "the skin covers the blanks of the room that's struck, and stops at the marks around it" (
   marks: [[Bool; 7]; 4],
@@ -129,7 +118,7 @@ test "the skin covers the blanks of the room that's struck, and stops at the mar
   wall = "###########\n"
   strike = point(10.0 * F64(column + 1), 20.0 * F64(row + 1))
   skin = layout_of(wall + rows.join("") + wall, strike).mask.is_skin
-  room = room_around(marks, (column, row))
+  room = spread((column, row), false, ((x, y)) => marks.get(y)?.get(x) == false)
   for y in -1..=4 {
     for x in -1..=7 {
       middle = grid.cell_at((127 * (x + 1) + 5) / 10, (254 * (y + 1) + 5) / 10)

@@ -1,14 +1,12 @@
 // These tests run the real main on a simulated machine.
-import random
 import server/scenarios {
   CommandResult, check_all_or_nothing, read_file, read_file_bytes, run_command, write_file,
 }
-import ./shapes { Shape }
 
 // A narrow strip, which is quick to simulate.
 const strip = "+{"-".repeat(20)}+\n|{" ".repeat(20)}|\n+{"-".repeat(20)}+\n"
 
-fn with_tool(scene: fn()) {
+pub fn with_tool(scene: fn()) {
   scenarios.run(main, autostart: false, files: [("strip", strip), ("speck", speck)], scene)
 }
 
@@ -204,7 +202,7 @@ test "--show sketches the drum on standard error" with scenarios {
 
 // Its long wall sets the scale, which leaves a skin of 2 × 3 cells.
 const speck = "{"#".repeat(128)}\n#  #\n####\n"
-const heading = "tone\tHz\tratio\tnote\tcents\tdB\n"
+pub const heading = "tone\tHz\tratio\tnote\tcents\tdB\n"
 
 test "tones lists what a tiny skin has under 22,050 Hz, even if that's nothing" with scenarios {
   (size, lines) = each(
@@ -356,112 +354,9 @@ test "a density of 0.26 changes nothing, nor does doubling it with the tension" 
   })
 }
 
-const captioned = "#########\n#       #\n#       #\n#       #\n#########\n\ngoatskin\n"
-
-const broken_frame = """
-   ___________ ____
-  /                \\
-  |     +----+     |
-  |     |    |     |
-  |     +----+     |
-  \\________________/
-  """
-
-fn is_warning(stderr: Str) -> Bool {
-  stderr.lines().size == 1
-    and ["aren't part of this skin's rim", "--size", "--show"].all(words => stderr.contains(words))
-}
-
-test "a caption or a broken outer rim brings a warning, and the same tones" with scenarios {
-  (text, options, tension, tone) = each(
-    (captioned, "--strike 30,25 --note A2", "704.7", "110.00\t1.000\tA2\t+0"),
-    (broken_frame, "--strike 45,55", "2000.0", "477.90\t1.000\tA#4\t+43"),
-  )
-
-  with_tool(() => {
-    listed = run_command("tones - {options} --count 1", input: text)
-    expect listed.stdout == "tension {tension} N/m\n{heading}1\t{tone}\t0\n"
-    expect listed.exit_code == 0 and is_warning(listed.stderr)
-  })
-}
-
 test "--help says that --size is that of the whole drawing" with scenarios {
   with_tool(() => {
     help = run_command("{each("play", "tones")} --help").stdout
     expect help.contains("the longer side of the whole drawing")
-  })
-}
-
-type Place = (Int, Int)
-
-// The places that can be reached from `start`, by way of those that pass a test.
-fn spread(start: Place, cuts_corners: Bool, can_enter: fn(Place) -> Bool) -> List<Place> {
-  var places: List<Place> = [start], next = 0
-  while places.get(next) is some((x, y)) {
-    next += 1
-    for at in 0..9 {
-      place = (x + at % 3 - 1, y + at / 3 - 1)
-      if (cuts_corners or at % 2 == 1) and can_enter(place) { _ = places.push_unique(place) }
-    }
-  }
-
-  places
-}
-
-// The drawing is a room with its corner at the top left, and some boxes, lines and dots. The model
-// works on the characters, where the code works on the grid.
-test "there's a warning just if some marks nowhere border the room, or fence it in" with scenarios {
-  var rng = random.new(each(0..100)), marks = Set<Place>(), right = 0, bottom = 0
-  var boxes: List<[Int; 4]> = [[0, 0, 2 + rng.below(14), 2 + rng.below(8)]]
-  for _ in 0..3 {
-    boxes.push([rng.below(12), rng.below(7), rng.below(6), rng.below(4)])
-  }
-
-  for [left, top, width, height] in boxes {
-    for x in left..=left + width { marks.extend([(x, top), (x, top + height)]) }
-    for y in top..=top + height { marks.extend([(left, y), (left + width, y)]) }
-    (right, bottom) = (max(right, left + width), max(bottom, top + height))
-  }
-
-  start: Place = (1 + rng.below(boxes[0][2] - 1), 1 + rng.below(boxes[0][3] - 1))
-  if marks.has(start) { return }
-
-  room = spread(start, false, place => not marks.has(place))
-  has_loose_marks = marks.any(mark => {
-    not spread(mark, true, place => marks.has(place)).any(((x, y)) => {
-      [(x - 1, y), (x + 1, y), (x, y - 1), (x, y + 1)].any(place => room.has(place))
-    })
-  })
-
-  outside = spread((-1, -1), false, ((x, y)) => {
-    -1 <= x <= right + 1 and -1 <= y <= bottom + 1 and not marks.has((x, y))
-  })
-
-  // Going out from the strike, whether the room's last blank is followed by the outside and a mark.
-  fences = [(-1, 0), (1, 0), (0, -1), (0, 1)].map(((across, down)) => {
-    ray = List.filled_by(20, at => (start.0 + at * across, start.1 + at * down))
-    edge = ray.find_last_where(place => room.has(place)) else panic("it starts in the room")
-    fence = ray.find_last_where(place => marks.has(place)) else panic("the room has walls")
-    ray[edge..fence].any(place => outside.has(place))
-  })
-
-  has_strays = has_loose_marks or (fences[0] and fences[1]) or (fences[2] and fences[3])
-  rows = List.filled_by(bottom + 1, y => {
-    List.filled_by(right + 1, x => if marks.has((x, y)) { "#" } else { " " }).join("")
-  })
-
-  strike = "{100.0 * F64(start.0) / F64(right)},{100.0 * F64(start.1) / F64(bottom)}"
-  with_tool(() => {
-    options = "--strike {strike} --seconds 0.001 --damping 0 --mallet hard"
-    result = run_command("play - -o out.wav {options}", input: rows.join("\n"))
-    expect result.exit_code == 0
-    expect if has_strays { is_warning(result.stderr) } else { result.stderr == "" }
-  })
-}
-
-test "no built-in shape brings a warning" with scenarios {
-  with_tool(() => {
-    result = run_command("play - -o out.wav --seconds 0.001", input: each(Shape.all).drawing())
-    expect result == CommandResult {}
   })
 }
