@@ -6,11 +6,14 @@ import ./modes { Mode, Modes }
 import ./recorder { record }
 import ./tuning { sample_rate }
 
-// A small square of skin, which is quick to simulate.
+pub const usual = Tuning { size: 0.5, density: 0.26, tension: 2000.0 }
+
+// This is narrow, and quick to simulate.
+fn small_square() -> Mask { Mask.of((x, y) => x < 15 and y < 15) }
+
 pub fn small_drum(tuning: Tuning, damping: Damping, mallet: Mallet) -> Drum {
-  mask = Mask.of((x, y) => x < 15 and y < 15)
   strike = grid.cell_at(5, 6)
-  Drum(Layout { mask, strike, pickup: strike }, tuning, damping, mallet)
+  Drum(Layout { mask: small_square(), strike, pickup: strike }, tuning, damping, mallet)
 }
 
 pub fn peak(samples: [F32]) -> F32 {
@@ -25,17 +28,10 @@ fn brightness(samples: [F32]) -> F32 {
   math.dot(changes, changes) / math.dot(samples, samples)
 }
 
-pub const usual = Tuning { size: 0.5, density: 0.26, tension: 2000.0 }
-
 test "a softer mallet sounds duller" {
   [hard, medium, soft] = Mallet.all.map(mallet => {
-    brightness(
-      record(
-        small_drum(Tuning { ..usual, size: 1.0, tension: 500.0 }, 3.0, mallet),
-        1000,
-        :vector,
-      )[200..]
-    )
+    drum = small_drum(Tuning { ..usual, size: 1.0, tension: 500.0 }, 3.0, mallet)
+    brightness(record(drum, 1000, :vector)[200..])
   }) else panic("there are three mallets")
 
   expect hard > medium > soft
@@ -47,7 +43,7 @@ test "no tuning makes a drum grow louder" (tuning: Tuning, damping: Damping) {
   expect peak(samples[750..]) <= 1.5 * peak(samples[..750])
 }
 
-test "a damped drum fades at least as fast as its damping says, and then falls silent" {
+test "at the most damping, a small drum falls by 1/e² within 20 ms, and then to silence" {
   samples = record(small_drum(usual, 100.0, :hard), 22_050, :vector)
   expect peak(samples[882..]) < peak(samples) * F32(-100.0 * 0.02).exp()
   expect peak(samples[20_000..]) == 0.0
@@ -58,8 +54,16 @@ test "an undamped drum keeps ringing" {
   expect (peak(samples[8000..]) / peak(samples[100..1100])).is_near(1.0, 0.1)
 }
 
+// How many times a second each of a skin's first modes falls by 1/e.
+fn fading_rates(mask: Mask, tuning: Tuning, damping: Damping, count: Size = 1) -> List<F64> {
+  corner = grid.cell_at(1, 1)
+  drum = Drum(Layout { mask, strike: corner, pickup: corner }, tuning, damping, :hard)
+  var all_modes = Modes.of(mask)
+  List.filled_by(count, _ => fading_rate(drum, all_modes.next() else panic("it has enough cells")))
+}
+
 // Sets a skin swinging in one mode, and returns how many times a second that falls by 1/e.
-fn fading_of(drum: Drum, mode: Mode) -> F64 {
+fn fading_rate(drum: Drum, mode: Mode) -> F64 {
   step = drum.step()
   var simulation = Engine.vector.at_rest(drum.layout.mask)
   for cell, height in mode.shape { simulation.push(cell, F32(height), step) }
@@ -96,27 +100,17 @@ test "any skin's first tone fades at 0.9 to 1.5 times the rate asked" (
   var rng = random.new(holes else 0)
   mask =
     Mask.of((x, y) => x <= width and y <= height and (holes is none or y == 1 or rng.below(40) > 0))
-  corner = grid.cell_at(1, 1)
-  drum = Drum(Layout { mask, strike: corner, pickup: corner }, tuning, damping, :hard)
-  var all_modes = Modes.of(mask)
-  first = all_modes.next() else panic("the top row is skin")
-  expect 0.9 <= fading_of(drum, first) / damping <= 1.5
+  expect 0.9 <= fading_rates(mask, tuning, damping)[0] / damping <= 1.5
 }
 
 test "a first tone fades as asked where a step loses so little that rounding could matter" {
   mask = Mask.of((x, y) => x <= 39 and y <= 25)
-  corner = grid.cell_at(1, 1)
   (tension, damping) = (each(8000.0, 20_000.0), each(0.1, 0.124, 0.129))
   tuning = Tuning { size: 0.1, density: 0.05, tension }
-  drum = Drum(Layout { mask, strike: corner, pickup: corner }, tuning, damping, :hard)
-  var all_modes = Modes.of(mask)
-  first = all_modes.next() else panic("it has cells")
-  expect 0.9 <= fading_of(drum, first) / damping <= 1.5
+  expect 0.9 <= fading_rates(mask, tuning, damping)[0] / damping <= 1.5
 }
 
 test "a narrow skin's overtones still die sooner than its first tone" {
-  drum = small_drum(usual, each(0.1, 3.0, 100.0), :hard)
-  var all_modes = Modes.of(drum.layout.mask)
-  (some(first), some(second)) = (all_modes.next(), all_modes.next()) else panic("it has many cells")
-  expect fading_of(drum, second) > 1.2 * fading_of(drum, first)
+  rates = fading_rates(small_square(), usual, each(0.1, 3.0, 100.0), count: 2)
+  expect rates[1] > 1.2 * rates[0]
 }
