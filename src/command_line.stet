@@ -73,6 +73,10 @@ Preview is cli.Cli
 
 // Fails with a cli.Error if the command line is wrong.
 pub fn read() -> Command {
+  claim if succeeds and result.pitch() is some(pitch) {
+    pitch.tension is none or pitch.note is none
+  }
+
   command = cli.read<Command>("drum")
 
   // As a `where` on Pitch, this would be reported ahead of a wrong value in a later option.
