@@ -1,14 +1,22 @@
 # drum
 
-Hear a drum of any shape. `drum` reads an outline from a text file, simulates a skin stretched over
-it, strikes it, and writes a WAV file. It can also list the drum's tones, and tune it to a note.
+`drum` lets you hear a drum of any shape. You draw an outline in a text file, and it simulates a skin
+that's stretched over the outline, strikes it, and writes a WAV file. It can also list the drum's tones,
+and find the tension that tunes it to a note. It's meant for instrument makers and curious students.
+
+## Your first drum
+
+Run these in the project's folder. They build the program, draw a star, and write two seconds of its
+sound to star.wav, which any player can open.
 
     stet build -o out/drum
     out/drum shape star > star.txt
     out/drum play star.txt -o star.wav
-    out/drum shape kidney | out/drum play - -o kidney.wav --strike 30,60 --tension 3000 --damping 5 --show
 
-The shapes to try are `circle`, `square`, `triangle`, `star`, `kidney`, `heart` and `ring`.
+The built-in shapes are `circle`, `square`, `triangle`, `star`, `kidney`, `heart` and `ring`. To pipe in
+a drawing, give `-` as its name. This strikes a tighter kidney at a place of your choice, and sketches it:
+
+    out/drum shape kidney | out/drum play - -o kidney.wav --strike 30,60 --tension 3000 --show
 
 ## Drawing your own
 
@@ -49,11 +57,13 @@ be heard: marks on both sides of the skin, with the outside between them and its
 | `--show` | | Sketch the skin, the strike (X) and the pickup (O) |
 | `--plain` | | Use the cell-by-cell code, which writes the same bytes more slowly |
 
-It exits with 1 if the drawing, the strike or the pickup won't do, with 2 for a wrong option, a note
-out of range, a drawing that can't be read or a file at `-o` that isn't a WAV file, and with 3 if the
-sound can't be written.
+`play` exits with 1 if the drawing makes no drum, or the strike or the pickup isn't on its skin. It exits
+with 2 for a wrong option, a note out of range, a drawing that can't be read or a file at `-o` that
+isn't a WAV file, and with 3 if the sound can't be written.
 
 ## Listing the tones
+
+`tones` prints the lowest tones of the sound that `play --damping 0` writes, with tabs between the fields.
 
     $ out/drum shape square | out/drum tones - --strike 30,40 --count 4
     tension 2000.0 N/m
@@ -63,10 +73,9 @@ sound can't be written.
     3       196.11  1.581   G3      +1      0
     4       248.06  2.000   B3      +8      -11
 
-`tones` prints the lowest tones of the sound that `play --damping 0` writes, with tabs between the
-fields. It has `play`'s exit codes, and its options apart from `-o`, `--damping`, `--seconds` and
-`--plain`. `--count N` asks for 1 to 40 tones, or 8 by default. Those of 22,050 Hz or more aren't
-listed, so a tiny skin may have fewer, or none.
+It has `play`'s exit codes, and its options apart from `-o`, `--damping`, `--seconds` and `--plain`.
+`--count N` asks for 1 to 40 tones, or 8 by default. Those of 22,050 Hz or more aren't listed, so a tiny
+skin may have fewer, or none.
 
 `ratio` is against the first tone. `note` is the nearest in equal temperament, with A4 at 440 Hz, and
 `cents` is the distance from it. `dB` is the level once the mallet has left, against the loudest tone
@@ -90,9 +99,10 @@ more, at the few tensions where it takes one more step to a sample.
 
 ## Limits
 
-- A narrow skin's pitch is rough, because it's only a few cells across. A 10 to 1 strip is 43 cents flat,
-  and a 20 to 1 strip is 83 cents sharp. `tones` and `--note` are true to the sound, so they're as far out.
-- Turning a drawing can move its pitch. The kidney's first tone moves by 11 cents if it's upside down.
+- A narrow skin's pitch is rough, because it's only a few cells across. Against theory, a 10 to 1 strip is
+  43 cents flat, and a 20 to 1 strip is 83 cents sharp. `tones` and `--note` share that error. A cent is
+  a hundredth of a semitone.
+- Turning a drawing can move its pitch. The kidney's first tone moves by 11 cents if it's turned through 180°.
 - A lone mark inside the outline pins the skin at that point, and there's no warning.
 - `--note` tunes the first tone, even if the strike doesn't stir it. What you hear is then a higher tone,
   and `tones` shows `-` for the level of the first.
@@ -120,19 +130,14 @@ grid of 128 × 128 cells, 44,100 times a second, or up to 27 times as often if a
 skin needs that to stay stable. The mallet is a smooth push on a round patch, and the sound is the
 skin's velocity at the pickup.
 
-src/skin.stet has the plain version of a step, and src/fast.stet the vector one, which uses up to
-four cores. To help it, src/placement.stet turns and slides the skin, src/tiling.stet shares the rows
-among threads, and src/chart.stet lists each thread's work. src/motion.stet says what both do to
-one cell. Both stop once a damped skin has too little energy left for any sample to show in the file, so
-more seconds after that only take the time to write them. src/tape.stet keeps the sound, packed, until
-it's written.
+The vector code uses up to four cores, and `--plain` goes cell by cell. Both stop once a damped skin has
+too little energy left for any sample to show in the file, so more seconds after that only take the time
+to write them.
 
-`tones` and `--note` don't run the simulation. src/modes.stet finds the modes of the same grid, by
-counting how many lie below each guess, which src/laplacian.stet can tell. A mode's pitch and level
-then follow from the step and the mallet. Eight tones of a built-in shape take 0.2 to 1 s on one core,
-forty take up to 5 s, and `--note` adds up to 0.2 s. Short ripples are damped more than long ones, so
-`play` also finds the first mode of a narrow skin, to keep that from dying too soon. That too adds up to
-0.2 s.
+`tones` and `--note` don't run the simulation. They find the modes of the same grid, which are the ways
+that the skin can swing at one pitch. Eight tones of a built-in shape take 0.2 to 1 s on one core, forty
+take up to 5 s, and `--note` adds up to 0.2 s. Short ripples are damped more than long ones, so `play`
+also finds the first mode of a narrow skin, to keep that from dying too soon. That too adds up to 0.2 s.
 
 On four cores of a Xeon with AVX-512, two seconds of sound take about 0.1 s, or 2.2 s with `--plain`,
 and the smallest, tightest drum takes 1.3 s, or about 3 s with the lightest skin. Fifteen seconds take
@@ -141,70 +146,58 @@ and run one on each core.
 
 ## What's proved, and what's tested
 
-The proofs are about runs that finish. That a run never stops with a panic is only tested. The
-claims are beside the code, and the longer arguments are in src/proofs/.
+A proof covers every input, for any run that finishes. A test covers only the inputs that it tries.
 
-Proved:
-- **The rim and everything outside it never move,** in the vector code or the plain code, under the
-  mallet or in any step, for any shape of skin.
-- **The vector code gives the plain code's samples, bit for bit,** for every shape, setting and
-  length. That covers the tiles, the turning and sliding, and stopping at the same moment. It takes for
-  granted that the compiler's threads and vector instructions do what the source says. That it's only
-  silence that both leave out is only tested.
-- **The sound is written the same way with and without `--plain`,** wherever its loudest sample
-  comes: a 44-byte WAV header, and then two bytes for each sample that was asked for. The proof starts
-  from the number of samples, and stops where the bytes are handed over to be saved.
-- **The skin lies inside the outline.** It's one area, with the outline all around it, and the strike
-  and the pickup are on it. A strike inside the outline is never refused. The outline has every mark,
-  and joins those that touch without a gap. That it has no extra lines is only tested. So are finding
-  and scaling the marks, turning `X,Y` into a place on the skin, and choosing the default strike.
-- **Every accepted size, density, tension and damping keeps the simulation stable.** This is proved
-  for one step of one ripple: the step passes the textbook test for stability (von Neumann's), with
-  the 32-bit numbers that are really used, and the code takes that step to within 0.000003 for a ripple
-  of size 1 or less. That any motion is a sum of the ripples that the proof covers is taken from the
-  textbooks. That rounding doesn't build up over many steps is only tested.
-- **Damping takes energy from the first tone at 0.9 to 1.5 times the rate that `--damping` asks,** and
-  from each overtone at 0.9 times or more. This too is for one step. It takes for granted that a narrow
-  skin was recognized and its first mode found, which is only tested.
-- **The sound is the only file that's ever written, and a file that `-o` names is checked first.**
-  `tones` writes no file. Standard output isn't checked. That the check only passes a sound or an empty
-  file is only tested: for generated contents, links, standard input and pipes. So is the second check,
-  at the end of the run.
-- **`--note` chooses the nearest tension,** in whole tenths from 100 to 20000, going by the pitch that's
-  worked out for the undamped drum. A note between two tensions' pitches is never refused, and a refused
-  one writes nothing. Reading the note's name, working out the pitches, and refusing a note that's out
-  of range are only tested.
-- **No more tones are listed than were asked for, and none of 22,050 Hz or more.** That they're the
-  right tones, with none missing, is only tested.
+These are proved:
+- **The rim and everything outside it never move,** for any shape of skin.
+- **The vector code gives the same bytes as `--plain`,** for every shape, setting and length. They're a
+  WAV header and two bytes for each sample. Saving them is only tested.
+- **The skin is one area inside the outline,** with the strike and the pickup on it. The outline has every
+  mark and joins those that touch, and a strike inside it is never refused.
+- **Every accepted setting is stable,** in that one step of any ripple passes the textbook test (von
+  Neumann's), with the 32-bit numbers that are really used.
+- **One step damps the first tone at 0.9 to 1.5 times the rate asked,** and each overtone at 0.9 times or
+  more, provided that a narrow skin was recognized and its first mode found.
+- **The sound is the only file that's written,** and a file that `-o` names is checked first.
+- **`--note` chooses the nearest tension,** going by the pitches that are worked out for the undamped
+  drum. A note between two of those is never refused, and a refused one writes nothing.
+- **No more tones are listed than were asked for,** and none is of 22,050 Hz or more.
 
-Only tested:
-- No step adds energy to a full-size skin, beyond rounding, for generated settings, holes and
-  motions. The built program stays stable on the tightest skin for each number of steps to a sample.
-- The first tone of generated skins, broad and narrow, fades at 0.9 to 1.5 times the rate asked.
-  A narrow skin's second tone fades faster.
-- A damped drum fades. At the least damping a square does so at the right rate, and at the most it
-  reaches exact silence. An undamped drum keeps ringing.
-- Stopping a drum that has died away changes no byte of its file, for generated settings. For drawn
-  skins and settings, a minute more of silence then takes next to no time.
-- A recording is silent if it ends a cell before the wave could reach the pickup in a straight line. On
-  an open skin, one that ends a cell after that is heard.
-- The built program writes the same file as with `--plain`, on one to four cores, and for a drum that
-  fades and then outdoes its peak. `--seconds` gives the right number of samples.
-- The skin covers the blanks of the room that's struck in the drawing, and no other characters. There's a
-  warning just if some group of marks nowhere borders that room, or it seems to be in a broken rim.
-- A square's first pitches are within 0.2% of theory, and the drawn circle's within 2%. A rectangle's
-  first 20 ms, once the mallet has left, are within 4% of the exact solution. The mallet's force and
-  the pitch aren't part of any proof.
-- The list of tones is true to the sound. All of a small skin's tones add up to its samples, for
-  generated holes and settings, and its modes are those that a plain method finds. For each built-in
-  shape, the tones that a second of sound can tell apart are in it, within a cent and a decibel.
-- With `--note`, the undamped drum's first tone is within a cent of the note, and the sound has the
-  bytes that `--tension` gives with the printed number.
-- Doubling both the density and the tension changes neither the sound nor its tones. At the default
-  density, a few sounds and lists have the bytes that they had before there was a `--density`.
-- The WAV file opens in Python's reader. A crash or a failing disk leaves the old sound file or the
-  new one, and Ctrl-C leaves no unfinished file beside it.
+The proofs take for granted that the compiler's threads and vector instructions do what the source says,
+and that any motion of a skin is a sum of ripples.
 
-Checked on every run, which stops if it's false: the skin stays inside the grid's border, the layout
-that was chosen for the vector code has room for all of it, no sample clips, and each tone is a mode of
-the skin, at the pitch where the count of modes goes up.
+These are only tested:
+- **The drawing is read rightly.** The marks are found and scaled, the outline has no extra lines, and the
+  strike and the pickup go where they should. There's a warning just if some marks are stray.
+- **The sound agrees with physics.** A square's first pitches are within 0.2% of theory, and the drawn
+  circle's are within 2%. A rectangle's first 20 ms, once the mallet has left, are within 4% of the exact
+  solution. Doubling both the density and the tension changes nothing.
+- **A whole sound stays stable and fades as asked,** on broad and narrow skins, so rounding doesn't build
+  up. Overtones die sooner, and an undamped drum keeps ringing.
+- **Only silence is left out** when a drum that has died away is stopped, and that silence takes next to no
+  time. A recording is silent if it ends a cell before the wave could reach the pickup.
+- **The list of tones is true to the sound,** within a cent and a decibel, and none is missing.
+- **`--note` reads a note's name and comes within a cent of it,** or refuses one that's out of range. It
+  writes the same bytes as `--tension` does with the printed number.
+- **The check of `-o` passes only a sound or an empty file,** and is made again at the end. A crash or a
+  failing disk leaves the old file or the new one, and Ctrl-C leaves no unfinished file.
+- **The saved file opens in Python's WAV reader,** and has the length that `--seconds` asks for.
+- **No run stops with a panic.**
+
+Four things are checked on every run, which stops if one is false. The skin stays inside the grid's border,
+the vector code has room for all of it, no sample clips, and each listed tone is a mode of the skin.
+
+## Working on the code
+
+The claims are beside the code in src/, and the longer proofs are in src/proofs/. `stet prove` proves
+them. `stet test --thorough --scripts` runs the tests, and the scripts in test/ that try the built program.
+NOTES.md has the rules that must always hold.
+
+| Job | Files in src/ |
+|-|-|
+| Reading the command line, and saving the sound | main, command_line, output |
+| Turning a drawing into a skin | drawing, layout, strays, sketch, shapes, grid |
+| Striking the skin | drum, mallet, tuning |
+| Taking a step, cell by cell or with vectors | engine, motion, skin, fast, placement, tiling, chart |
+| Recording the sound | recorder, silence, tape, packed, wav |
+| Finding tones, and tuning to a note | tones, tuner, note, modes, laplacian |
