@@ -8,9 +8,10 @@ import ./wav
 const square = "#####\n#   #\n#####\n"
 const ell = "#######\n#     #\n#     #######\n#           #\n#           #\n#############\n"
 
-// What a file starts with. Some start as a WAV file does, but only the first goes on as one.
+// What a file starts with. Some start as a WAV file does, but only the first two go on as one.
 table Opening  | bytes: Str {
   sound        | "RIFF$\0\0\0WAVEfmt \u{10}\0\0\0\u{1}\0\u{1}\0@\u{1f}\0\0@\u{1f}\0\0\u{1}\0\u{8}\0data\0\0\0\0"
+  bare_header  | "RIFF\0\0\0\0WAVE{"\0".repeat(32)}"
   nothing      | ""
   mark         | "#"
   drawing      | "#####\n#   #\n#####\n"
@@ -20,15 +21,25 @@ table Opening  | bytes: Str {
   prose        | "RIFF is WAVE's container, and these are my notes on it"
 }
 
+// After an empty opening, the generated bytes may happen to start as a WAV file does.
+fn starts_as_a_sound(bytes: [u8]) -> Bool {
+  bytes.size >= 44
+    and bytes[..4] == "RIFF".bytes
+    and bytes[8..12] == "WAVE".bytes
+    and bytes[..44].has(0)
+}
+
 test "a file is replaced just if it's a sound or empty, however the drawing comes" (rest: List<u8>)
     with scenarios {
   (opening, is_piped) = (each(Opening.all), each(false, true))
   contents = concat([opening.bytes, each(List<u8>(), rest)])
+  is_sound =
+    opening is :sound | :bare_header or (opening is :nothing and starts_as_a_sound(contents))
   with_tool(() => {
     write_file("kept", contents)
     options = "-o kept --seconds 0.001 --damping 0"
     result = run_command("play {if is_piped { "-" } else { "speck" }} {options}", input: speck)
-    if opening is :sound or contents.is_empty() {
+    if is_sound or contents.is_empty() {
       expect result == CommandResult {} and read_file_bytes("kept")?.size == 44 + 2 * 44
     } else {
       expect result.exit_code == 2 and result.stderr.contains("isn't a WAV file")
