@@ -1,4 +1,3 @@
-import arrays
 import random
 import server/scenarios { CommandResult, run_command }
 import ./layout { frame, layout_of, point, square }
@@ -91,10 +90,10 @@ fn Scribble.has_strays(self, strike: Place) -> Bool {
     -1 <= x <= @right + 1 and -1 <= y <= @bottom + 1 and not @marks.has((x, y))
   })
 
-  [left, right, above, below] = arrays.map([(-1, 0), (1, 0), (0, -1), (0, 1)], ((across, down)) => {
+  [left, right, above, below] = [(-1, 0), (1, 0), (0, -1), (0, 1)].map(((across, down)) => {
     ray = List.filled_by(20, at => (strike.0 + at * across, strike.1 + at * down))
     @has_stray_on(ray, room, outside)
-  })
+  }) else panic("there are four directions")
 
   @marks.any(mark => not @group_borders(mark, room)) or (left and right) or (above and below)
 }
